@@ -1,0 +1,133 @@
+// Reads the production office's table of blocks, as CSV.
+import csv
+import unicode
+import ./rock { Block, Grade, Grams, Measure }
+
+pub data Phase { name: Text, blocks: List<Block> }
+
+pub data BadTable { line: Int, reason: Text }
+
+// A block's weight always fits in Grams at these limits. No rock is denser than 25 t/m³, so that
+// limit also catches a table in kg/m³.
+table Column | spanish: Str | expected: Str {
+  volume     | "volumen"    | "from 0 to 1000000000 m³"
+  density    | "densidad"   | "from 0 to 25 t/m³"
+  grade      | "ley"        | "from 0 to 100 percent"
+  phase      | "fase"       | "a name on one line"
+}
+
+type Volume = Measure where 0 <= it <= 1_000_000_000
+type Density = Measure where 0 <= it <= 25
+
+// Where each column is, and how numbers are written.
+data Layout { volume: Size, density: Size, grade: Size, phase: Size, has_decimal_comma: Bool }
+
+// Returns the phases in the order of their names. Together they weigh at most `rock.max_grams`.
+pub fn parse(text: Str) -> List<Phase> fails BadTable {
+  parse_rows(text) catch csv.ParseError(e) {
+    fail BadTable { line: e.line, reason: "{e.kind.message()}" }
+  }
+}
+
+fn parse_rows(text: Str) -> List<Phase> {
+  separator = csv.guess_separator(text)
+  var rows = csv.named_reader(text, separator)
+  layout = Layout {
+    volume: find_column(rows, :volume),
+    density: find_column(rows, :density),
+    grade: find_column(rows, :grade),
+    phase: find_column(rows, :phase),
+    has_decimal_comma: separator == ';',
+  }
+
+  var blocks_by_phase = Map<Text, List<Block>>(), total: Grams = 0
+  while rows.next() {
+    // A spreadsheet writes a row of empty cells for a blank line.
+    if rows.row.all(cell => cell.is_blank()) { continue }
+
+    block = layout.block(rows)
+    total = Grams.of(total + block.grams)
+      else fail problem(rows, "the blocks weigh more than {rock.max_tonnes.with_commas()} t in all")
+    blocks_by_phase.get_or_insert(layout.phase_name(rows), []).push(block)
+  }
+
+  if blocks_by_phase.is_empty() { fail problem(rows, "the table has no blocks") }
+  var phases = blocks_by_phase.map((name, blocks) => Phase { name, blocks })
+  phases.sort_by(phase => name_order(phase.name))
+  phases
+}
+
+fn problem(rows: csv.Reader, reason: Str) -> BadTable { BadTable { line: rows.line, reason } }
+
+fn bad_cell(rows: csv.Reader, at: Size, column: Column) -> BadTable {
+  problem(rows, "the {column.name} must be {column.expected}, but is \"{rows.row[at]}\"")
+}
+
+fn find_column(rows: csv.Reader, column: Column) -> Size {
+  var found: Size? = none
+  for at, heading in rows.names {
+    name = heading.trim().lower_ascii()
+    if name != column.name and name != column.spanish { continue }
+    if found is not none { fail problem(rows, "two columns give the {column.name}") }
+    found = at
+  }
+
+  found else fail problem(rows, "no column is named {column.name} or {column.spanish}")
+}
+
+fn Layout.block(self, rows: csv.Reader) -> Block {
+  volume = Volume.of(@number(rows, @volume, :volume)) else fail bad_cell(rows, @volume, :volume)
+  density =
+    Density.of(@number(rows, @density, :density)) else fail bad_cell(rows, @density, :density)
+  grade = Grade.of(@number(rows, @grade, :grade)) else fail bad_cell(rows, @grade, :grade)
+
+  // A millionth of a tonne is a gram.
+  tonnes = Measure.units(volume.units).mul(density, :half_even) else panic("a block's weight fits")
+  Block { grams: tonnes.units, grade }
+}
+
+// In Chile 1.500 is fifteen hundred, so a table gets one decimal mark, and the other is refused.
+fn Layout.number(self, rows: csv.Reader, at: Size, column: Column) -> Measure {
+  cell = rows.row[at].trim()
+  if cell.has(if @has_decimal_comma { '.' } else { ',' }) {
+    rule = if @has_decimal_comma {
+      "a table with semicolons takes a decimal comma and no points"
+    } else {
+      "a table without semicolons takes a decimal point and no commas"
+    }
+
+    fail problem(rows, "the {column.name} is \"{cell}\", but {rule}")
+  }
+
+  parse_measure(cell.replace(",", ".")) else fail bad_cell(rows, at, column)
+}
+
+// Modeling software writes floats such as 0.30000000000000004, so extra places are rounded.
+fn parse_measure(text: Str) -> Measure? {
+  Measure.read(text) else Measure.from_float(try text.to_float(), :half_even)
+}
+
+fn Layout.phase_name(self, rows: csv.Reader) -> Str {
+  name = unicode.trim(rows.row[@phase])
+  if name.is_empty() or not is_printable(name) { fail bad_cell(rows, @phase, :phase) }
+  name
+}
+
+// XML can't hold most control characters, or the last two of these.
+fn is_printable(name: Str) -> Bool {
+  for c in name.chars {
+    if c.is_unsafe_to_print() or c is '\u{fffe}' | '\u{ffff}' { return false }
+  }
+
+  true
+}
+
+// A key that puts "Fase 2" before "Fase 10".
+fn name_order(name: Str) -> (List<(Size, List<u8>)>, Text) {
+  var parts = List<(Size, List<u8>)>()
+  for run in name.bytes.chunks_by(byte => byte.is_digit()) {
+    parts.push((if run[0].is_digit() { run.size } else { 0 }, copy run))
+  }
+
+  (parts, name)
+}

@@ -1,0 +1,66 @@
+import ./samples { block }
+
+const header = "volume,density,grade,phase\n"
+
+// Returns the line and the reason for which a table is refused.
+fn refusal(text: Str) -> Text {
+  _ = parse(text) catch e { return "{e.line}: {e.reason}" }
+  "accepted"
+}
+
+test "blocks are weighed and grouped by phase" {
+  expect parse("{header}1000,2.7,0.5,B\n125,2.7,1.25,A\n\n,,,\n0,2.7,0, B \n") == [
+    Phase { name: "A", blocks: [block(337.5, 1.25)] },
+    Phase { name: "B", blocks: [block(2700, 0.5), block(0, 0)] },
+  ]
+}
+
+test "a Chilean spreadsheet has Spanish headings, semicolons and decimal commas" {
+  expect parse("\u{feff}Fase;X;Ley;Densidad;Volumen\r\nCañón;7;0,45;2,5;1000\r\n")
+    == [Phase { name: "Cañón", blocks: [block(2500, 0.45)] }]
+}
+
+test "one grade is the same however it's written" {
+  grade = each("0.3", ".30", "3e-1", "0.30000000000000004", "0.29999998")
+  expect parse("{header}1,1,{grade},A")[0].blocks == [block(1, 0.3)]
+}
+
+test "numbers in the names of phases are in order" {
+  phases = parse("{header}1,1,1,F10\n1,1,1,F2b\n1,1,1,F2\n1,1,1,E\n")
+  expect phases.map(phase => phase.name).join(" ") == "E F2 F2b F10"
+}
+
+test "a bad cell is refused with its line" {
+  grade = each("-99", "100.1", "", "nan", "1e400", "1e30", "0.5%")
+  expect refusal("{header}1,1,1,A\n1,1,{grade},A")
+    == "3: the grade must be from 0 to 100 percent, but is \"{grade}\""
+}
+
+expect refusal("{header}-1,1,1,A") == `2: the volume must be from 0 to 1000000000 m³, but is "-1"`
+expect refusal("{header}1,2700,1,A") == `2: the density must be from 0 to 25 t/m³, but is "2700"`
+expect refusal("{header}1,1,1,") == `2: the phase must be a name on one line, but is ""`
+expect refusal("{header}1,1,1,a\u{1}").starts_with("2: the phase must be")
+expect refusal("{header}1,1,1\n").starts_with("2: ")
+expect refusal(header).ends_with("the table has no blocks")
+expect refusal("") == "1: no column is named volume or volumen"
+expect refusal("volume,density,grade,Ley,phase\n") == "1: two columns give the grade"
+
+test "a thousands separator is never taken for a decimal mark" {
+  expect refusal("volume;density;grade;phase\n1.000;2,7;1;A")
+    == `2: the volume is "1.000", but a table with semicolons takes a decimal comma and no points`
+  expect refusal("{header}\"1,000\",2.7,1,A")
+    == `2: the volume is "1,000", but a table without semicolons takes a decimal point and no commas`
+}
+
+test "the limit on the total weight is exact" {
+  heaviest = header + "1000000000,25,100,A\n".repeat(40)
+  expect refusal(heaviest) == "accepted"
+  expect refusal("{heaviest}1,1,0,B") == "42: the blocks weigh more than 1,000,000,000,000 t in all"
+}
+
+test "a damaged table is refused, or read without a panic" (position: u16, new_byte: u8?) {
+  var input = copy "{header}1000,2.7,0.5,\"F 1\"\r\n1e3,25,100,F2\n".bytes
+  index = Int(position) % input.size
+  if new_byte is some(byte) { input[index] = byte } else { input.truncate(index) }
+  _ = refusal(input.utf8_lossy())
+}
