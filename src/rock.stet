@@ -18,6 +18,9 @@ pub type Grams = Int where 0 <= it <= max_grams
 
 pub data Block { grams: Grams, grade: Grade }
 
+// Writes every digit that matters, as in 0.45 or 12.
+pub fn plain(number: Measure) -> Text { number.text().without_trailing_zeros() }
+
 // These define ore for the claims, in the spec's words and with no sorting or searching.
 
 pub spec fn total_grams(blocks: [Block]) -> Int { blocks.sum(block => block.grams) }
