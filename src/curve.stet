@@ -49,6 +49,15 @@ pub fn Curve.at(self, cutoff: Grade) -> Split {
   }
 }
 
+// Returns the highest cutoff that leaves at least this much ore, or none if all the rock is too
+// little.
+pub fn Curve.highest_cutoff(self, wanted: Grams) -> Grade? {
+  require wanted > 0
+
+  count = @piles.partition_point(pile => pile.grams < wanted)
+  if count > @blocks.size { none } else { @blocks[count - 1].grade }
+}
+
 const pure_copper: Grade = 100
 
 fn Pile.average_grade(self) -> Grade? {

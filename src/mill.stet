@@ -1,0 +1,28 @@
+// Whether a phase can fill the mill, and at what cutoff.
+import ./curve { Curve }
+import ./rock { Grade, grams_per_tonne, max_tonnes }
+
+// The tonnes of ore that fill the mill for the length of a phase.
+pub type Demand = Int where 1 <= it <= max_tonnes, "must be from 1 to 1000000000000 tonnes"
+
+pub type Supply = fills(cutoff: Grade) | short(tonnes: Int)
+
+pub fn supply(curve: Curve, demand: Demand) -> Supply {
+  cutoff = curve.highest_cutoff(demand * grams_per_tonne) else return :short(demand - curve.total())
+  :fills(cutoff)
+}
+
+pub type DemandError = missing(phase: Text) | unknown(phase: Text) | repeated(phase: Text)
+
+// Returns the demand for each of `phases`, which is its entry in `by_phase`, or else `usual`.
+pub fn demands(phases: [Text], usual: Demand?, by_phase: [(Text, Demand)]) -> List<Demand> {
+  var named = Map<Text, Demand>()
+  for (phase, demand) in by_phase {
+    // A misspelled phase would otherwise get the usual demand, and a wrong cutoff.
+    if not phases.has(phase) { fail DemandError.unknown(phase) }
+    if named.has(phase) { fail DemandError.repeated(phase) }
+    named[phase] = demand
+  }
+
+  phases.map(phase => named.get(phase) else usual else fail DemandError.missing(phase))
+}

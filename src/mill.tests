@@ -1,0 +1,37 @@
+import ./samples { Level, Sample, block, blocks_of, grade_of }
+
+test "the cutoff falls a whole grade at a time as the mill needs more" {
+  curve = Curve([block(100, 0.5), block(200, 1.25), block(700, 0), block(300, 0.5)])
+  expect supply(curve, each(1, 200)) == :fills(1.25)
+  expect supply(curve, each(201, 301, 600)) == :fills(0.5)
+  expect supply(curve, each(601, 1300)) == :fills(0)
+  expect supply(curve, 1301) == :short(1)
+}
+
+expect supply(Curve([block(999.999999, 1)]), 1000) == :short(1)
+expect supply(Curve([]), max_tonnes) == :short(max_tonnes)
+
+test "a block that weighs nothing doesn't set the cutoff" {
+  expect supply(Curve([block(0, 9), block(10, 1), block(0, 0.5)]), 10) == :fills(1)
+}
+
+type SmallDemand = Int where 1 <= it <= 200
+
+test "matches trying every cutoff" (samples: List<Sample>, demand: SmallDemand) {
+  var expected = Supply.short(demand - samples.sum(sample => Int(sample.kilograms)) / 1000)
+  for level in 0..=8 {
+    ore = samples.filter(sample => sample.level >= level).sum(sample => Int(sample.kilograms))
+    if ore >= demand * 1000 { expected = :fills(grade_of(level)) }
+  }
+
+  expect supply(Curve(blocks_of(samples)), demand) == expected
+}
+
+test "each phase needs exactly one demand" {
+  phases: List<Text> = ["A", "B"]
+  expect demands(phases, 5, [("B", 7)]) == [5, 7]
+  expect demands(phases, none, [("B", 7), ("A", 6)]) == [6, 7]
+  expect demands(phases, none, [("B", 7)]) fails :missing("A")
+  expect demands(phases, 5, [("b", 7)]) fails :unknown("b")
+  expect demands(phases, 5, [("B", 7), ("B", 8)]) fails :repeated("B")
+}
