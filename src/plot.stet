@@ -1,0 +1,65 @@
+// What a chart shows, in tonnes and grades: its points and its axes. chart.stet draws it.
+import ./axis { Axis, Extent }
+import ./curve { Curve, Split }
+import ./rock { Grade, Grams, Measure, grams_per_tonne }
+
+// The split holds at this cutoff, and at those between it and the point before.
+pub data Point { cutoff: Grade, split: Split }
+
+pub data Plot {
+  points: List<Point>,
+  cutoff_axis: Axis,
+  ore_axis: Axis,
+  grade_axis: Axis,
+  copper_axis: Axis,
+}
+
+// About one for each pixel of the widest chart, so that a large table doesn't make a large file.
+const cutoffs_sampled = 1000
+
+// Returns the cutoff beyond which less than a hundredth of the rock is left. A chart that went on
+// to the richest block would be mostly empty, since grades have a long tail.
+pub fn start_of_tail(curve: Curve) -> Grade {
+  curve.highest_cutoff(max(curve.total() * grams_per_tonne / 100, 1)) else 0
+}
+
+// Returns an axis that goes past all of these grades, unless one is 100.
+pub fn cutoff_axis(grades: [Grade]) -> Axis {
+  highest = grades.max() else 0
+  axis.single(if 0 < highest < 100 { highest.units + 1 } else { highest.units })
+}
+
+// The points include each of `marks`, and the axis of ore reaches at least to `least_ore`.
+pub fn Plot.new(curve: Curve, cutoff_axis: Axis, marks: [Grade], least_ore: Grams) -> Plot {
+  points = sample(curve, cutoff_axis, marks)
+  var ore: Extent = least_ore, grade: Extent = 0, copper: Extent = 0
+  for point in points {
+    ore = max(ore, point.split.ore * grams_per_tonne)
+    copper = max(copper, point.split.copper)
+    if point.split.average_grade is some(average) { grade = max(grade, average.units) }
+  }
+
+  axes = axis.aligned([ore, grade, copper])
+  Plot { points, cutoff_axis, ore_axis: axes[0], grade_axis: axes[1], copper_axis: axes[2] }
+}
+
+fn sample(curve: Curve, cutoff_axis: Axis, marks: [Grade]) -> List<Point> {
+  var cutoffs = copy marks
+  for at in 0..=cutoffs_sampled {
+    cutoffs.push(Measure.units(cutoff_axis.top() * at / cutoffs_sampled))
+  }
+
+  if curve.top_grade().units <= cutoff_axis.top() { cutoffs.push(curve.top_grade()) }
+  cutoffs.sort()
+
+  var points = List<Point>()
+  for cutoff in cutoffs {
+    split = curve.at(cutoff)
+
+    // A level stretch needs only its last point.
+    if points.last()?.split == split { _ = points.pop() }
+    points.push(Point { cutoff, split })
+  }
+
+  points
+}
