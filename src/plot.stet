@@ -24,7 +24,7 @@ pub fn start_of_tail(curve: Curve) -> Grade {
 }
 
 // Returns an axis that goes past all of these grades, unless one is 100.
-pub fn cutoff_axis(grades: [Grade]) -> Axis {
+pub fn axis_past(grades: [Grade]) -> Axis {
   highest = grades.max() else 0
   axis.single(if 0 < highest < 100 { highest.units + 1 } else { highest.units })
 }

@@ -1,0 +1,114 @@
+// Draws one plot: its grid, its axes and its three curves.
+import markup
+import ./axis { Axis }
+import ./curve { Split }
+import ./plot { Plot }
+import ./rock { Grade, grams_per_tonne }
+
+// The rectangle that the curves fill, in pixels. Their axes are outside it.
+pub data Frame { left: Int, top: Int, right: Int, bottom: Int }
+
+// Each name is also a class in style.html.
+pub table Series | title: Str {
+  ore            | "Ore tonnage"
+  grade          | "Average grade of the ore"
+  copper         | "Contained copper"
+}
+
+fn Series.axis(self, plot: Plot) -> Axis {
+  match self {
+    :ore => plot.ore_axis
+    :grade => plot.grade_axis
+    :copper => plot.copper_axis
+  }
+}
+
+// In the units of the series' axis.
+fn Series.value(self, split: Split) -> Int? {
+  match self {
+    :ore => split.ore * grams_per_tonne
+    :grade => split.average_grade?.units
+    :copper => split.copper
+  }
+}
+
+fn pixels(position: F64) -> Text { position.to_fixed(1).without_trailing_zeros() }
+
+fn Frame.x(self, cutoff_axis: Axis, value: Int) -> F64 {
+  F64(@left) + F64(@right - @left) * cutoff_axis.fraction(value)
+}
+
+fn Frame.y(self, axis: Axis, value: Int) -> F64 {
+  F64(@bottom) - F64(@bottom - @top) * axis.fraction(value)
+}
+
+pub fn draw(plot: Plot, frame: Frame) -> Html {
+  var parts: List<Html> = [grid(plot, frame)]
+  for series in Series.all {
+    parts.push("""
+      <g class="{series.name}">
+      {vertical_axis(series, plot, frame)}<path d="{staircase(series, plot, frame)}"/>
+      </g>
+
+      """)
+  }
+
+  Html.join(parts)
+}
+
+fn grid(plot: Plot, frame: Frame) -> Html {
+  Frame { left, top, right, bottom } = frame
+  var parts = List<Html>()
+  for tick, label in plot.cutoff_axis.labels() {
+    x = pixels(frame.x(plot.cutoff_axis, tick * plot.cutoff_axis.step))
+    parts.push("<line class='grid' x1='{x}' x2='{x}' y1='{top}' y2='{bottom}'/>")
+    parts.push("<text class='middle' x='{x}' y='{bottom + 19}'>{label}</text>\n")
+  }
+
+  for tick in 0..=plot.ore_axis.intervals {
+    y = pixels(frame.y(plot.ore_axis, tick * plot.ore_axis.step))
+    class = if tick == 0 { "base" } else { "grid" }
+    parts.push("<line class='{class}' x1='{left}' x2='{right}' y1='{y}' y2='{y}'/>\n")
+  }
+
+  middle = (left + right) / 2
+  parts.push("<text class='middle' x='{middle}' y='{bottom + 38}'>Cutoff grade (% Cu)</text>\n")
+  Html.join(parts)
+}
+
+// Ore is on the left, and the other two are side by side on the right.
+fn vertical_axis(series: Series, plot: Plot, frame: Frame) -> Html {
+  axis = series.axis(plot)
+  unit = axis.mass_unit()
+  (x, outward, heading, labels) = match series {
+    :ore => (frame.left, -1, "Ore, {unit.symbol}", axis.labels(unit.tonnes))
+    :grade => (frame.right, 1, "Grade, %", axis.labels())
+    :copper => (frame.right + 62, 1, "Cu, {unit.symbol}", axis.labels(unit.tonnes))
+  }
+
+  anchor = if outward < 0 { "end" } else { "start" }
+  var parts: List<Html> = [
+    "<text class='{anchor}' x='{x + 2 * outward}' y='{frame.top - 14}'>{heading}</text>",
+    "<line x1='{x}' x2='{x}' y1='{frame.top}' y2='{frame.bottom}'/>\n",
+  ]
+  for tick, label in labels {
+    y = pixels(frame.y(axis, tick * axis.step))
+    parts.push("<line class='tick' x1='{x}' x2='{x + 5 * outward}' y1='{y}' y2='{y}'/>")
+    parts.push("<text class='{anchor}' x='{x + 9 * outward}' y='{y}' dy='4'>{label}</text>\n")
+  }
+
+  Html.join(parts)
+}
+
+// Blocks of equal grade switch together, so the curve moves in steps, and never on a slope.
+fn staircase(series: Series, plot: Plot, frame: Frame) -> Text {
+  var path = ""
+  for point in plot.points {
+    value = series.value(point.split) else break
+    y = pixels(frame.y(series.axis(plot), value))
+    path.add(if path.is_empty() { "M{frame.left} {y}" } else { "V{y}" })
+    path.add("H{pixels(frame.x(plot.cutoff_axis, point.cutoff.units))}")
+  }
+
+  path
+}

@@ -1,0 +1,28 @@
+import ./curve { Curve }
+import ./plot
+import ./samples { Sample, block, blocks_of }
+
+const frame = Frame { left: 100, top: 0, right: 600, bottom: 400 }
+
+fn plot_of(curve: Curve) -> Plot { Plot(curve, Axis { step: 200_000, intervals: 5 }, [], 0) }
+
+test "the curves are steps, and the average grade ends with the ore" {
+  steps = plot_of(Curve([block(300, 0.4), block(100, 0.8)]))
+  expect (steps.ore_axis.top(), steps.grade_axis.top()) == (400_000_000, 800_000)
+  expect staircase(:ore, steps, frame) == "M100 0H300V300H500V400H600"
+  expect staircase(:grade, steps, frame) == "M100 150H300V0H500"
+  expect staircase(:copper, steps, frame) == "M100 0H300V240H500V400H600"
+}
+
+// Returns the height of each line of this class.
+fn heights(svg: Html, class: Str) -> List<Text> {
+  lines = svg.text().split('<').filter(tag => tag.starts_with("line class='{class}'"))
+  lines.map(line => "{line.trim().cut_text("y1=").1 else panic("a line has ends")}")
+}
+
+test "every tick that's drawn is on a grid line" (samples: List<Sample>, series: Series) {
+  drawn = plot_of(Curve(blocks_of(samples)))
+  lines = heights(grid(drawn, frame), "base") + heights(grid(drawn, frame), "grid")[6..]
+  expect lines.size >= 5
+  expect heights(vertical_axis(series, drawn, frame), "tick") == lines
+}
