@@ -3,7 +3,9 @@ import cli
 import io
 import system
 import ./block_table { BadTable }
+import ./chart
 import ./deposit { Deposit }
+import ./rock { Grade }
 import ./sweep
 
 // Sweeps the cutoff grade over a table of blocks, which is a CSV file with the columns volume (m³),
@@ -14,13 +16,19 @@ data Options {
 }
 
 type Command =
+  | chart(blocks: cli.FileOrDash, ChartOptions)  // draw the curves as SVG
   | sweep(blocks: cli.FileOrDash, SweepOptions)  // list ore, waste, grade and copper as CSV
+
+data ChartOptions {
+  up_to: Grade?,  // how far to sweep the cutoff, instead of to where 1% of the rock is left
+}
 
 data SweepOptions {
   step: sweep.Step = 0.1,  // how far apart the cutoffs are, in percent copper
 }
 
 Options is cli.Cli { out as "-o --out FILE", command as "COMMAND" }
+ChartOptions is cli.Cli { up_to as "--up-to GRADE" }
 SweepOptions is cli.Cli { step as "--step GRADE" }
 
 // The ways that a run can fail. Each one holds the message for the user.
@@ -43,6 +51,10 @@ fn read_input(input: Path?, out: Path?) -> List<u8> {
 fn run(options: Options) {
   out = options.out?.path()
   match options.command {
+    :chart(blocks, settings) => {
+      svg = chart.draw(read_deposit(blocks.path(), out), settings.up_to)
+      io.save_or_print(out, add => add(svg))
+    }
     :sweep(blocks, settings) => {
       deposit = read_deposit(blocks.path(), out)
       io.save_or_print(out, add => sweep.write(deposit, settings.step, add))

@@ -41,6 +41,15 @@ test "the sweep is printed or saved" with scenarios {
   })
 }
 
+test "the chart is printed or saved" with scenarios {
+  with_tool(() => {
+    svg = run_command("chart in").stdout
+    expect svg.starts_with("<svg ") and svg.ends_with("</svg>\n")
+    expect run_command("chart in -o old") == CommandResult {}
+    expect read_file("old") == svg
+  })
+}
+
 test "the sweep stops at pure copper, and a phase's name can't run as a formula" with scenarios {
   with_tool(() => {
     result = run_command("sweep - --step 100", input: "volume,density,grade,phase\n1,2,100,=A1")
