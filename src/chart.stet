@@ -2,7 +2,9 @@
 import markup
 import unicode
 import ./axis { Axis }
+import ./curve { Split }
 import ./deposit { Deposit, Part }
+import ./mill { Demand }
 import ./panel { Frame, Series }
 import ./plot { Plot }
 import ./rock { Grade, Measure }
@@ -13,27 +15,28 @@ const style: Html = embed "style.html"
 const page_width = 1300
 const gap = 20
 const header_height = 84
-const card_height = 440
+const card_height = 460
 const full_width = page_width - 2 * gap
 const half_width = (full_width - gap) / 2
 
 data Place { left: Int, top: Int, width: Int }
 
-// The axis of cutoffs goes to `up_to`, or by default to where the ore has all but run out.
-pub fn draw(deposit: Deposit, up_to: Grade?) -> Text {
-  ends = deposit.phases.map(phase => up_to else plot.start_of_tail(phase.curve))
-  cutoff_axis = plot.axis_past(ends)
+// `demands` has an item for each phase.
+pub fn draw(deposit: Deposit, demands: [Demand], up_to: Grade?) -> Text {
+  require demands.size == deposit.phases.size
+
+  cutoff_axis = shared_axis(deposit.phases, demands, up_to)
 
   // A single phase is the whole mine, so there's no need to show both.
   shows_whole = deposit.phases.size > 1
   count = deposit.phases.size + if shows_whole { 1 } else { 0 }
   var cards = List<Html>()
   if shows_whole {
-    cards.push(card(deposit.whole, cutoff_axis, place_of(0, count)))
+    cards.push(whole_card(deposit.whole, cutoff_axis, place_of(0, count)))
   }
 
-  for phase in deposit.phases {
-    cards.push(card(phase, cutoff_axis, place_of(cards.size, count)))
+  for at, phase in deposit.phases {
+    cards.push(phase_card(phase, demands[at], cutoff_axis, place_of(cards.size, count)))
   }
 
   height = place_of(count - 1, count).top + card_height + gap
@@ -46,6 +49,18 @@ pub fn draw(deposit: Deposit, up_to: Grade?) -> Text {
 
     """
   page.xml()
+}
+
+// The axis goes to `up_to`, or by default to where the ore has all but run out. Either way, it's
+// extended to show the mark of every phase.
+fn shared_axis(phases: [Part], demands: [Demand], up_to: Grade?) -> Axis {
+  var marks = List<Grade>()
+  for at, phase in phases {
+    if mill.supply(phase.curve, demands[at]) is :fills(cutoff) { marks.push(cutoff) }
+  }
+
+  if up_to is some(end) { return axis.single(max(end, marks.max() else 0).units) }
+  plot.axis_past(marks + phases.map(phase => plot.start_of_tail(phase.curve)))
 }
 
 // Cards go two to a row. If their number is odd, the first gets a row to itself.
@@ -63,28 +78,79 @@ fn place_of(index: Int, count: Int) -> Place {
 }
 
 fn legend() -> Html {
+  curve_key: Html = "<path d='M0 0H27'/>"
+  line_key: Html = "<line x2='27'/>"
   var keys = List<Html>(), x = gap
-  for series in Series.all {
-    keys.push("""
-      <g class="{series.name}" transform="translate({x} 63)"><path d="M0 0H27"/><text x="35" y="4">{series.title}</text></g>
-
-      """)
-    x += 70 + 6 * series.title.size
-  }
-
+  for series in Series.all { keys.push(key(edit x, series.name, curve_key, series.title)) }
+  keys.push(key(edit x, "demand", line_key, "Ore that fills the mill"))
+  keys.push(key(edit x, "cutoff", line_key, "Highest cutoff that fills it"))
   Html.join(keys)
 }
 
-fn card(part: Part, cutoff_axis: Axis, place: Place) -> Html {
-  frame = Frame { left: 66, top: 116, right: place.width - 126, bottom: card_height - 52 }
+// Draws one entry of the legend at x, and moves x past it.
+fn key(edit x: Int, class: Str, sample: Html, title: Str) -> Html {
+  left = x
+  x += 70 + 6 * title.size
+  "<g class='{class}' transform='translate({left} 63)'>{sample}<text x='35' y='4'>{title}</text></g>\n"
+}
+
+fn Place.frame(self) -> Frame {
+  Frame { left: 66, top: 130, right: @width - 126, bottom: card_height - 52 }
+}
+
+fn whole_card(whole: Part, cutoff_axis: Axis, place: Place) -> Html {
+  drawing = panel.draw(Plot(whole.curve, cutoff_axis, [], 0), place.frame())
+  card(whole.name, [describe_rock(whole)], drawing, place)
+}
+
+fn phase_card(phase: Part, demand: Demand, cutoff_axis: Axis, place: Place) -> Html {
+  supply = mill.supply(phase.curve, demand)
+  marks: List<Grade> = if supply is :fills(cutoff) { [cutoff] } else { [] }
+  plotted = Plot(phase.curve, cutoff_axis, marks, demand * rock.grams_per_tonne)
+  frame = place.frame()
+
+  var lines: List<Text> = [describe_rock(phase)]
+  var drawing: List<Html> = [panel.draw(plotted, frame), panel.mark_demand(plotted, frame, demand)]
+  needed = "{demand.with_commas()} t"
+  match supply {
+    :fills(cutoff) => {
+      split = phase.curve.at(cutoff)
+      lines.push(
+        "The mill needs {needed}, and is filled at cutoffs up to {rock.plain(cutoff)}% Cu, which gives"
+      )
+      lines.push(describe_split(split))
+      drawing.push(panel.mark_cutoff(plotted, frame, cutoff, split))
+    }
+    :short(shortfall) => {
+      lines.push(
+        "The mill needs {needed}, and is {shortfall.with_commas()} t short even with no cutoff"
+      )
+      drawing.push(panel.mark_shortfall(plotted, frame, demand, shortfall))
+    }
+  }
+
+  card(phase.name, lines, Html.join(drawing), place)
+}
+
+fn card(name: Str, lines: [Text], drawing: Html, place: Place) -> Html {
+  var lead = List<Html>()
+  for at, line in lines {
+    lead.push("<text class='lead' x='18' y='{50 + 18 * at}'>{line}</text>\n")
+  }
+
   """
     <g transform="translate({place.left} {place.top})">
     <rect class="card" width="{place.width}" height="{card_height}" rx="6"/>
-    <text class="name" x="18" y="29"><title>{part.name}</title>{unicode.truncate(part.name, 40)}</text>
-    <text class="lead" x="18" y="50">{describe_rock(part)}</text>
-    {panel.draw(Plot(part.curve, cutoff_axis, [], 0), frame)}</g>
+    <text class="name" x="18" y="29"><title>{name}</title>{unicode.truncate(name, 40)}</text>
+    {lead}{drawing}</g>
 
     """
+}
+
+fn describe_split(split: Split) -> Text {
+  average = split.average_grade else panic("a cutoff that fills the mill leaves some ore")
+  ore = "{split.ore.with_commas()} t of ore at {describe_average(average)}"
+  "{ore}, holding {describe_copper(split.copper)}, and {split.waste.with_commas()} t of waste"
 }
 
 fn describe_rock(part: Part) -> Text {

@@ -1,5 +1,6 @@
-fn chart_of(rows: Str, up_to: Grade? = none) -> Text {
-  draw(Deposit.parse("volume,density,grade,phase\n{rows}"), up_to)
+fn chart_of(rows: Str, demand: Demand = 1, up_to: Grade? = none) -> Text {
+  deposit = Deposit.parse("volume,density,grade,phase\n{rows}")
+  draw(deposit, List.filled(deposit.phases.size, demand), up_to)
 }
 
 test "there's a card for each phase, and one for them all" {
@@ -14,7 +15,40 @@ expect not chart_of("1,2,1,<b>&").contains("<b>")
 
 test "the axis of cutoffs can be set" {
   expect not chart_of("1,2,1,A").contains(">70</text>")
-  expect chart_of("1,2,1,A", 65).contains(">70</text>")
+  expect chart_of("1,2,1,A", up_to: 65).contains(">70</text>")
+}
+
+test "a phase that fills the mill is marked at its cutoff" {
+  svg = chart_of("1000,2,0.4,A\n1000,2,0.8,A\n500,2,0.1,A", 2001)
+  expect svg.contains("The mill needs 2,001 t, and is filled at cutoffs up to 0.4% Cu")
+  expect svg.contains("4,000 t of ore at 0.600% Cu, holding 24 t of copper, and 1,000 t of waste")
+  expect svg.contains(">Cutoff 0.4%<") and not svg.contains("Shortfall")
+}
+
+test "a phase that can't fill the mill is labeled with its shortfall" {
+  svg = chart_of("1000,2,0.4,A", 3500)
+  expect svg.contains("The mill needs 3,500 t, and is 1,500 t short")
+  expect svg.contains(">Shortfall 1,500 t<") and not svg.contains("<circle")
+}
+
+test "the axis reaches a mark that's beyond where it would end" {
+  phases = Deposit.parse("volume,density,grade,phase\n1000,2,0.4,A\n1,2,9,A").phases
+  expect shared_axis(phases, [2], each(none, 0.5)).top() >= 9_000_000
+}
+
+// Any two blocks that a table may have, from those that weigh nothing to the heaviest.
+type Volume = Measure where 0 <= it <= 1_000_000_000
+
+test "any table can be drawn" (
+  first: (Volume, Grade),
+  second: (Volume, Grade),
+  demand: Demand,
+  up_to: Grade?,
+) {
+  rows = "{first.0},25,{first.1},A\n{second.0},1,{second.1},{each("A", "B")}"
+  svg = chart_of(rows, demand, up_to)
+  expect not svg.contains("NaN") and not svg.contains("inf")
+  expect not svg.contains("='-") and not svg.contains("=\"-") and not svg.contains("V-")
 }
 
 test "cards stay on the page and don't overlap" {

@@ -5,6 +5,7 @@ import system
 import ./block_table { BadTable }
 import ./chart
 import ./deposit { Deposit }
+import ./mill { Demand }
 import ./rock { Grade }
 import ./sweep
 
@@ -20,6 +21,8 @@ type Command =
   | sweep(blocks: cli.FileOrDash, SweepOptions)  // list ore, waste, grade and copper as CSV
 
 data ChartOptions {
+  usual_demand: Demand?,  // the ore that fills the mill during one phase
+  phase_demands: List<(Text, Demand)>,  // the same for the named phase, in place of --mill
   up_to: Grade?,  // how far to sweep the cutoff, instead of to where 1% of the rock is left
 }
 
@@ -28,7 +31,13 @@ data SweepOptions {
 }
 
 Options is cli.Cli { out as "-o --out FILE", command as "COMMAND" }
-ChartOptions is cli.Cli { up_to as "--up-to GRADE" }
+
+ChartOptions is cli.Cli {
+  usual_demand as "--mill TONNES",
+  phase_demands as "--mill-for PHASE=TONNES",
+  up_to as "--up-to GRADE"
+}
+
 SweepOptions is cli.Cli { step as "--step GRADE" }
 
 // The ways that a run can fail. Each one holds the message for the user.
@@ -48,11 +57,24 @@ fn read_input(input: Path?, out: Path?) -> List<u8> {
   io.reader_or_stdin(input).read_all()
 }
 
+fn demands_of(deposit: Deposit, settings: ChartOptions) -> List<Demand> {
+  names = deposit.phases.map(phase => phase.name)
+  mill.demands(names, settings.usual_demand, settings.phase_demands) catch e {
+    fail Failure.cannot_start(match e {
+      :missing(phase) =>
+        "say how many tonnes fill the mill in \"{phase}\", with --mill or --mill-for"
+      :unknown(phase) => "--mill-for names \"{phase}\", which isn't a phase in the table"
+      :repeated(phase) => "--mill-for names \"{phase}\" twice"
+    })
+  }
+}
+
 fn run(options: Options) {
   out = options.out?.path()
   match options.command {
     :chart(blocks, settings) => {
-      svg = chart.draw(read_deposit(blocks.path(), out), settings.up_to)
+      deposit = read_deposit(blocks.path(), out)
+      svg = chart.draw(deposit, demands_of(deposit, settings), settings.up_to)
       io.save_or_print(out, add => add(svg))
     }
     :sweep(blocks, settings) => {

@@ -43,10 +43,22 @@ test "the sweep is printed or saved" with scenarios {
 
 test "the chart is printed or saved" with scenarios {
   with_tool(() => {
-    svg = run_command("chart in").stdout
+    svg = run_command("chart in --mill 5000").stdout
     expect svg.starts_with("<svg ") and svg.ends_with("</svg>\n")
-    expect run_command("chart in -o old") == CommandResult {}
+    expect run_command("chart in --mill 5000 -o old") == CommandResult {}
     expect read_file("old") == svg
+  })
+}
+
+test "each phase is measured against its own demand" with scenarios {
+  with_tool(() => {
+    svg = run_command("chart in --mill 2500 --mill-for F2=400").stdout
+    expect svg.contains(">Cutoff 1%<") and svg.contains(">Shortfall 63 t<")
+    expect run_command("chart in --mill-for F1=1")
+      == refused(2, `say how many tonnes fill the mill in "F2", with --mill or --mill-for`)
+    expect run_command("chart in --mill 1 --mill-for F3=1")
+      == refused(2, `--mill-for names "F3", which isn't a phase in the table`)
+    expect run_command("chart in --mill 0").exit_code == 2
   })
 }
 

@@ -2,6 +2,7 @@
 import markup
 import ./axis { Axis }
 import ./curve { Split }
+import ./mill { Demand }
 import ./plot { Plot }
 import ./rock { Grade, grams_per_tonne }
 
@@ -111,4 +112,41 @@ fn staircase(series: Series, plot: Plot, frame: Frame) -> Text {
   }
 
   path
+}
+
+// Marks the highest cutoff that fills the mill, with a dot where it crosses each curve.
+pub fn mark_cutoff(plot: Plot, frame: Frame, cutoff: Grade, split: Split) -> Html {
+  x = pixels(frame.x(plot.cutoff_axis, cutoff.units))
+  along = plot.cutoff_axis.fraction(cutoff.units)
+  anchor = if along < 0.2 { "start" } else if along > 0.8 { "end" } else { "middle" }
+  var parts: List<Html> = [
+    "<g class='cutoff'><line x1='{x}' x2='{x}' y1='{frame.top - 8}' y2='{frame.bottom}'/>",
+    "<text class='{anchor}' x='{x}' y='{frame.top - 14}'>Cutoff {rock.plain(cutoff)}%</text></g>\n",
+  ]
+  for series in Series.all {
+    value = series.value(split) else panic("a cutoff that fills the mill leaves some ore")
+    y = pixels(frame.y(series.axis(plot), value))
+    parts.push("<g class='{series.name}'><circle cx='{x}' cy='{y}' r='4.5'/></g>\n")
+  }
+
+  Html.join(parts)
+}
+
+pub fn mark_demand(plot: Plot, frame: Frame, demand: Demand) -> Html {
+  y = pixels(frame.y(plot.ore_axis, demand * grams_per_tonne))
+  "<g class='demand'><line x1='{frame.left}' x2='{frame.right}' y1='{y}' y2='{y}'/></g>\n"
+}
+
+// Shades the gap between all of a phase's rock and the mill's demand.
+pub fn mark_shortfall(plot: Plot, frame: Frame, demand: Demand, shortfall: Int) -> Html {
+  top = frame.y(plot.ore_axis, demand * grams_per_tonne)
+  bottom = frame.y(plot.ore_axis, (demand - shortfall) * grams_per_tonne)
+  Frame { left, right, .. } = frame
+  middle = (left + right) / 2
+  """
+    <g class="short"><rect x="{left}" y="{pixels(top)}" width="{right - left}" height="{pixels(bottom - top)}"/>
+    <line x1="{middle}" x2="{middle}" y1="{frame.top - 8}" y2="{pixels(bottom)}"/>
+    <text class="middle" x="{middle}" y="{frame.top - 14}">Shortfall {shortfall.with_commas()} t</text></g>
+
+    """
 }

@@ -26,3 +26,15 @@ test "every tick that's drawn is on a grid line" (samples: List<Sample>, series:
   expect lines.size >= 5
   expect heights(vertical_axis(series, drawn, frame), "tick") == lines
 }
+
+test "the marks are drawn on the scales of the curves" {
+  curve = Curve([block(300, 0.4), block(100, 0.8)])
+  marked = plot_of(curve)
+  svg = mark_cutoff(marked, frame, 0.8, curve.at(0.8)).into_text()
+  expect svg.contains("<line x1='500' x2='500'")
+  expect svg.contains("'ore'><circle cx='500' cy='300'")
+  expect svg.contains("'grade'><circle cx='500' cy='0'")
+  expect svg.contains("'copper'><circle cx='500' cy='240'")
+  expect mark_demand(marked, frame, 50).text().contains("y1='350' y2='350'")
+  expect mark_shortfall(marked, frame, 300, 50).text().contains(`y="100" width="500" height="50"`)
+}

@@ -16,4 +16,12 @@ path { fill: none; stroke-width: 2.2; stroke-linejoin: round }
 .copper path, .copper line { stroke: #c2611f }
 .copper text, .copper circle { fill: #b3571a }
 .copper path { stroke-dasharray: 7 3 }
+circle { stroke: #fff; stroke-width: 1.5 }
+.demand line { stroke: #1f5fa8; stroke-width: 1.5; stroke-dasharray: 2 3 }
+.demand text { fill: #1f5fa8 }
+.cutoff line { stroke: #1c2026; stroke-width: 1.5 }
+.cutoff text { font-weight: bold; fill: #1c2026 }
+.short rect { fill: #c62828; fill-opacity: 0.13 }
+.short line { stroke: #b71c1c }
+.short text { font-weight: bold; fill: #b71c1c }
 </style>
