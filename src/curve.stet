@@ -1,5 +1,6 @@
 // The grade and tonnage curve of a set of blocks: what's ore at any cutoff.
 import ./rock { Block, Grade, Grams, Measure, Tonnes, grams_per_tonne }
+import ./rock { ore_grams, ore_metal, total_grams, total_metal }
 
 // How the rock divides at one cutoff.
 pub data Split {
@@ -14,13 +15,39 @@ data Pile { grams: Grams, metal: i128 }
 
 // The blocks are richest first, so the ore at any cutoff is the first n, and `piles[n]` sums those.
 pub type Curve { pub readonly blocks: List<Block>, piles: List<Pile> }
+  claim is_richest_first(@blocks)
+  claim @piles.size == @blocks.size + 1
+  claim every n, pile in @piles { sums(pile, @blocks[..n]) }
+
+spec fn is_richest_first(blocks: [Block]) -> Bool {
+  every i in 0..blocks.size {
+    every j in i..blocks.size { blocks[i].grade >= blocks[j].grade }
+  }
+}
+
+spec fn sums(pile: Pile, blocks: [Block]) -> Bool {
+  pile.grams == total_grams(blocks) and pile.metal == total_metal(blocks)
+}
 
 // The blocks can't weigh more than `rock.max_grams` in all.
 pub fn Curve.new(take blocks: List<Block>) -> Curve {
+  // No block is lost or counted twice, and their order makes no difference.
+  claim total_grams(result.blocks) == total_grams(old blocks)
+  claim every cutoff: Grade {
+    ore_grams(result.blocks, cutoff) == ore_grams(old blocks, cutoff)
+  }
+
+  claim every cutoff: Grade {
+    ore_metal(result.blocks, cutoff) == ore_metal(old blocks, cutoff)
+  }
+
   blocks.sort_by_int(block => -block.grade.units)
   var pile = Pile { grams: 0, metal: 0 }
   var piles: List<Pile> = [pile]
-  for block in blocks {
+  for at, block in blocks {
+    invariant piles.size == at + 1 and sums(pile, blocks[..at])
+    invariant every n, earlier in piles { sums(earlier, blocks[..n]) }
+
     pile = Pile {
       grams: pile.grams + block.grams,
       metal: pile.metal + i128(block.grams) * block.grade.units,
@@ -32,14 +59,35 @@ pub fn Curve.new(take blocks: List<Block>) -> Curve {
   Curve { blocks, piles }
 }
 
-pub fn Curve.total(self) -> Tonnes { @piles[@blocks.size].grams / grams_per_tonne }
+pub fn Curve.total(self) -> Tonnes {
+  claim result == total_grams(@blocks) / 1_000_000
+
+  @piles[@blocks.size].grams / grams_per_tonne
+}
 
 // The grade of the richest block, or 0 if there are none.
 pub fn Curve.top_grade(self) -> Grade { @blocks.first()?.grade else 0 }
 
 // The ore is rounded down and the waste is what's left, since rounding both could lose a tonne.
 pub fn Curve.at(self, cutoff: Grade) -> Split {
-  pile = @piles[@blocks.partition_point(block => block.grade >= cutoff)]
+  claim never panics
+  spec grams = ore_grams(@blocks, cutoff)
+  claim result.ore == grams / 1_000_000
+  claim result.ore + result.waste == total_grams(@blocks) / 1_000_000
+  claim (result.average_grade is none) == (grams == 0)
+  claim if result.average_grade is some(average) {
+    average.units == ore_metal(@blocks, cutoff) / grams
+  }
+
+  claim result.copper == ore_metal(@blocks, cutoff) / 100_000_000
+
+  // Ore is never poorer than the cutoff.
+  claim if result.average_grade is some(average) { average >= cutoff }
+
+  count = @blocks.partition_point(block => block.grade >= cutoff)
+  proof ore_comes_first(@blocks, cutoff, count)
+  proof ore_is_bounded(@blocks, cutoff)
+  pile = @piles[count]
   ore = pile.grams / grams_per_tonne
   Split {
     ore,
@@ -53,9 +101,103 @@ pub fn Curve.at(self, cutoff: Grade) -> Split {
 // little.
 pub fn Curve.highest_cutoff(self, wanted: Grams) -> Grade? {
   require wanted > 0
+  claim (result is none) == (total_grams(@blocks) < wanted)
+  claim if result is some(highest) {
+    every cutoff: Grade {
+      (ore_grams(@blocks, cutoff) >= wanted) == (cutoff <= highest)
+    }
+  }
 
   count = @piles.partition_point(pile => pile.grams < wanted)
-  if count > @blocks.size { none } else { @blocks[count - 1].grade }
+  if count > @blocks.size { return none }
+  prove every cutoff: Grade {
+    (ore_grams(@blocks, cutoff) >= wanted) == (cutoff <= @blocks[count - 1].grade)
+  } by {
+    ore_around(@blocks, cutoff, count - 1)
+  }
+
+  @blocks[count - 1].grade
+}
+
+proof fn ore_comes_first(blocks: [Block], cutoff: Grade, count: Int) {
+  require 0 <= count <= blocks.size
+  require every block in blocks[..count] { block.grade >= cutoff }
+  require every block in blocks[count..] { block.grade < cutoff }
+  claim ore_grams(blocks, cutoff) == total_grams(blocks[..count])
+  claim ore_metal(blocks, cutoff) == total_metal(blocks[..count])
+}
+
+// A cutoff takes either this block and all before it, or neither it nor any after it.
+proof fn ore_around(blocks: [Block], cutoff: Grade, at: Int) {
+  require is_richest_first(blocks), 0 <= at < blocks.size
+  claim if cutoff <= blocks[at].grade {
+    ore_grams(blocks, cutoff) >= total_grams(blocks[..at + 1])
+  } else {
+    ore_grams(blocks, cutoff) <= total_grams(blocks[..at])
+  }
+
+  if cutoff <= blocks[at].grade {
+    prove ore_grams(blocks[..at + 1], cutoff) == total_grams(blocks[..at + 1])
+    prove ore_grams(blocks, cutoff)
+      == ore_grams(blocks[..at + 1], cutoff) + ore_grams(blocks[at + 1..], cutoff)
+  } else {
+    prove ore_grams(blocks[at..], cutoff) == 0
+    prove ore_grams(blocks, cutoff)
+      == ore_grams(blocks[..at], cutoff) + ore_grams(blocks[at..], cutoff)
+  }
+}
+
+proof fn ore_is_bounded(blocks: [Block], cutoff: Grade) {
+  spec grams = ore_grams(blocks, cutoff)
+  claim 0 <= grams <= total_grams(blocks)
+  claim grams * cutoff.units <= ore_metal(blocks, cutoff) <= grams * 100_000_000
+
+  if blocks.size > 0 { ore_is_bounded(blocks[..blocks.size - 1], cutoff) }
+}
+
+// The rock that a higher cutoff gives up is no richer than that cutoff.
+proof fn lost_ore_is_poorer(blocks: [Block], low: Grade, high: Grade) {
+  require low <= high
+
+  spec lost = ore_grams(blocks, low) - ore_grams(blocks, high)
+  claim lost >= 0
+  claim 0 <= ore_metal(blocks, low) - ore_metal(blocks, high) <= lost * high.units
+
+  if blocks.size > 0 { lost_ore_is_poorer(blocks[..blocks.size - 1], low, high) }
+}
+
+// Adding rock that's no richer than a pile's average doesn't raise it.
+proof fn dilution(grams: Int, metal: Int, all_grams: Int, all_metal: Int, grade: Int) {
+  require 0 < grams <= all_grams, 0 <= metal <= all_metal
+  require grams * grade <= metal, all_metal - metal <= (all_grams - grams) * grade
+  claim all_metal / all_grams <= metal / grams
+
+  spec above = metal / grams + 1
+  prove grade < above
+  prove all_metal < all_grams * above
+}
+
+// Raising the cutoff never increases the ore or the copper, and never lowers the average grade.
+pub proof fn raising_the_cutoff(curve: Curve, low: Grade, high: Grade) {
+  require low <= high
+  claim curve.at(high).ore <= curve.at(low).ore
+  claim curve.at(high).copper <= curve.at(low).copper
+  claim if curve.at(high).average_grade is some(raised) {
+    curve.at(low).average_grade is some(average) and average <= raised
+  }
+
+  spec blocks = curve.blocks
+  lost_ore_is_poorer(blocks, low, high)
+  ore_is_bounded(blocks, high)
+  if ore_grams(blocks, high) > 0 {
+    dilution(
+      ore_grams(blocks, high),
+      ore_metal(blocks, high),
+      ore_grams(blocks, low),
+      ore_metal(blocks, low),
+      high.units,
+    )
+  }
 }
 
 const pure_copper: Grade = 100

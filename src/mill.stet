@@ -8,6 +8,17 @@ pub type Demand = Int where 1 <= it <= max_tonnes, "must be from 1 to 1000000000
 pub type Supply = fills(cutoff: Grade) | short(tonnes: Int)
 
 pub fn supply(curve: Curve, demand: Demand) -> Supply {
+  // The mill is filled at the marked cutoff and at every lower one, but at none that's higher.
+  claim if result is :fills(highest) {
+    every cutoff: Grade { (curve.at(cutoff).ore >= demand) == (cutoff <= highest) }
+  }
+
+  // Rounding never promises the mill rock that isn't there, even by a gram.
+  claim if result is :fills(highest) { rock.ore_grams(curve.blocks, highest) >= demand * 1_000_000 }
+
+  // A shortfall is what's missing when every block goes to the mill.
+  claim if result is :short(tonnes) { tonnes > 0 and curve.at(0).ore + tonnes == demand }
+
   cutoff = curve.highest_cutoff(demand * grams_per_tonne) else return :short(demand - curve.total())
   :fills(cutoff)
 }

@@ -29,7 +29,11 @@ pub spec fn ore_grams(blocks: [Block], cutoff: Grade) -> Int {
   blocks.sum(block => if block.grade >= cutoff { block.grams } else { 0 })
 }
 
-// Each gram of ore times its grade, in millionths of a percent.
+// Metal is grams times grade, in millionths of a percent.
+pub spec fn total_metal(blocks: [Block]) -> Int {
+  blocks.sum(block => block.grams * block.grade.units)
+}
+
 pub spec fn ore_metal(blocks: [Block], cutoff: Grade) -> Int {
   blocks.sum(block => if block.grade >= cutoff { block.grams * block.grade.units } else { 0 })
 }
