@@ -16,6 +16,8 @@ pub fn Axis.fraction(self, value: Int) -> F64 { F64(value) / F64(@top()) }
 
 // Returns the least step of the form 1, 2, 2.5 or 5 times a power of ten that's at least `least`.
 fn round_step(least: Extent) -> Step {
+  claim result >= least
+
   var scale = 1
   while 50 * scale < least { scale *= 10 }
   tenths = if least <= 10 * scale {
@@ -33,6 +35,8 @@ fn round_step(least: Extent) -> Step {
 
 // An extent of 0 has no scale of its own, so its axis reaches to 1.
 fn divided(extent: Extent, intervals: Intervals) -> Axis {
+  claim result.intervals == intervals and result.step * intervals >= extent
+
   reach = if extent == 0 { 1_000_000 } else { extent }
   Axis { step: round_step(reach.ceil_div(intervals)), intervals }
 }
@@ -46,6 +50,10 @@ pub fn single(extent: Extent) -> Axis {
 // Returns an axis for each extent. They have the same number of ticks, and so can share grid lines.
 // That number is the one that best fills the emptiest axis.
 pub fn aligned(extents: [Extent]) -> List<Axis> {
+  claim result.size == extents.size
+  claim every axis in result { axis.intervals == result[0].intervals }
+  claim every at, axis in result { axis.step * axis.intervals >= extents[at] }
+
   var best: Intervals = 4
   for intervals in 5..=8 {
     if least_fill(extents, intervals) > least_fill(extents, best) { best = intervals }

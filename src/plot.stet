@@ -31,9 +31,14 @@ pub fn axis_past(grades: [Grade]) -> Axis {
 
 // The points include each of `marks`, and the axis of ore reaches at least to `least_ore`.
 pub fn Plot.new(curve: Curve, cutoff_axis: Axis, marks: [Grade], least_ore: Grams) -> Plot {
+  claim result.ore_axis.intervals == result.grade_axis.intervals == result.copper_axis.intervals
+  claim every point in result.points { is_on_axes(point.split, result) }
+
   points = sample(curve, cutoff_axis, marks)
   var ore: Extent = least_ore, grade: Extent = 0, copper: Extent = 0
-  for point in points {
+  for at, point in points {
+    invariant every done in points[..at] { is_within(done.split, ore, grade, copper) }
+
     ore = max(ore, point.split.ore * grams_per_tonne)
     copper = max(copper, point.split.copper)
     if point.split.average_grade is some(average) { grade = max(grade, average.units) }
@@ -42,6 +47,18 @@ pub fn Plot.new(curve: Curve, cutoff_axis: Axis, marks: [Grade], least_ore: Gram
   axes = axis.aligned([ore, grade, copper])
   Plot { points, cutoff_axis, ore_axis: axes[0], grade_axis: axes[1], copper_axis: axes[2] }
 }
+
+spec fn is_within(split: Split, ore: Int, grade: Int, copper: Int) -> Bool {
+  split.ore * 1_000_000 <= ore
+    and split.copper <= copper
+    and if split.average_grade is some(average) { average.units <= grade } else { true }
+}
+
+spec fn is_on_axes(split: Split, plot: Plot) -> Bool {
+  is_within(split, top(plot.ore_axis), top(plot.grade_axis), top(plot.copper_axis))
+}
+
+spec fn top(axis: Axis) -> Int { axis.step * axis.intervals }
 
 fn sample(curve: Curve, cutoff_axis: Axis, marks: [Grade]) -> List<Point> {
   var cutoffs = copy marks
