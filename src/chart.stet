@@ -141,7 +141,7 @@ fn card(name: Str, lines: [Text], drawing: Html, place: Place) -> Html {
   """
     <g transform="translate({place.left} {place.top})">
     <rect class="card" width="{place.width}" height="{card_height}" rx="6"/>
-    <text class="name" x="18" y="29"><title>{name}</title>{unicode.truncate(name, 40)}</text>
+    <text class="name" x="18" y="29"><title>{name}</title>{unicode.truncate(name, 36)}</text>
     {lead}{drawing}</g>
 
     """
@@ -150,7 +150,7 @@ fn card(name: Str, lines: [Text], drawing: Html, place: Place) -> Html {
 fn describe_split(split: Split) -> Text {
   average = split.average_grade else panic("a cutoff that fills the mill leaves some ore")
   ore = "{split.ore.with_commas()} t of ore at {describe_average(average)}"
-  "{ore}, holding {describe_copper(split.copper)}, and {split.waste.with_commas()} t of waste"
+  "{ore} ({describe_copper(split.copper)}) and {split.waste.with_commas()} t of waste"
 }
 
 fn describe_rock(part: Part) -> Text {

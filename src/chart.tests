@@ -21,7 +21,7 @@ test "the axis of cutoffs can be set" {
 test "a phase that fills the mill is marked at its cutoff" {
   svg = chart_of("1000,2,0.4,A\n1000,2,0.8,A\n500,2,0.1,A", 2001)
   expect svg.contains("The mill needs 2,001 t, and is filled at cutoffs up to 0.4% Cu")
-  expect svg.contains("4,000 t of ore at 0.600% Cu, holding 24 t of copper, and 1,000 t of waste")
+  expect svg.contains("4,000 t of ore at 0.600% Cu (24 t of copper) and 1,000 t of waste")
   expect svg.contains(">Cutoff 0.4%<") and not svg.contains("Shortfall")
 }
 

@@ -89,7 +89,7 @@ fn vertical_axis(series: Series, plot: Plot, frame: Frame) -> Html {
 
   anchor = if outward < 0 { "end" } else { "start" }
   var parts: List<Html> = [
-    "<text class='{anchor}' x='{x + 2 * outward}' y='{frame.top - 14}'>{heading}</text>",
+    "<text class='{anchor}' x='{x + 6 * outward}' y='{frame.top - 14}'>{heading}</text>",
     "<line x1='{x}' x2='{x}' y1='{frame.top}' y2='{frame.bottom}'/>\n",
   ]
   for tick, label in labels {
@@ -145,7 +145,6 @@ pub fn mark_shortfall(plot: Plot, frame: Frame, demand: Demand, shortfall: Int) 
   middle = (left + right) / 2
   """
     <g class="short"><rect x="{left}" y="{pixels(top)}" width="{right - left}" height="{pixels(bottom - top)}"/>
-    <line x1="{middle}" x2="{middle}" y1="{frame.top - 8}" y2="{pixels(bottom)}"/>
     <text class="middle" x="{middle}" y="{frame.top - 14}">Shortfall {shortfall.with_commas()} t</text></g>
 
     """

@@ -22,6 +22,5 @@ circle { stroke: #fff; stroke-width: 1.5 }
 .cutoff line { stroke: #1c2026; stroke-width: 1.5 }
 .cutoff text { font-weight: bold; fill: #1c2026 }
 .short rect { fill: #c62828; fill-opacity: 0.13 }
-.short line { stroke: #b71c1c }
 .short text { font-weight: bold; fill: #b71c1c }
 </style>
