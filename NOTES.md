@@ -13,3 +13,15 @@
 5. A phase that can't fill the mill gets no cutoff, and is labeled with the tonnes that it lacks.
 6. The ticks of a chart's three vertical axes sit on the same grid lines, and no curve runs off its axis.
 7. No row of the table is silently dropped or misread. A bad one stops the run, and its line is named.
+
+## Other rules
+- Numbers in the table are rounded to six decimal places, so 0.30000000000000004 and 0.3 are one grade. A block is weighed to the nearest gram.
+- An empty cell, or a code such as -99 for an unknown grade, stops the run. A row whose cells are all empty is skipped. A block of no volume or density is accepted, and weighs nothing.
+- Headings ignore case. Phase names don't, though spaces around them are dropped. Phases are listed by name, with "Fase 2" before "Fase 10".
+- A chart needs a demand for every phase. `--mill-for` is refused if it names a phase that isn't in the table, or names one twice.
+- Every card shares one axis of cutoffs, which ends on a round tick, and goes past `--up-to` if a phase's mark needs it to. Each card has its own vertical scales.
+- The curves are drawn from a thousand cutoffs across the chart. Marked cutoffs and the figures above each plot come from every block.
+- The chart rounds average grades to three places. Where there's no ore there's no average, so its curve ends and its cell in the sweep is empty.
+- A mine with one phase gets no card for "All phases". A card's heading is cut at 36 characters, and has the whole name as its tooltip.
+- The sweep always has commas and decimal points. Each phase's rows end at the first cutoff that leaves no ore. A name that a spreadsheet would run as a formula gets a leading '.
+- `--out` is refused if it names the table. A run that fails leaves that file as it was.
