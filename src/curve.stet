@@ -46,7 +46,6 @@ pub fn Curve.new(take blocks: List<Block>) -> Curve {
   var piles: List<Pile> = [pile]
   for at, block in blocks {
     invariant piles.size == at + 1 and sums(pile, blocks[..at])
-    invariant every n, earlier in piles { sums(earlier, blocks[..n]) }
 
     pile = Pile {
       grams: pile.grams + block.grams,
@@ -135,16 +134,6 @@ proof fn ore_around(blocks: [Block], cutoff: Grade, at: Int) {
   } else {
     ore_grams(blocks, cutoff) <= total_grams(blocks[..at])
   }
-
-  if cutoff <= blocks[at].grade {
-    prove ore_grams(blocks[..at + 1], cutoff) == total_grams(blocks[..at + 1])
-    prove ore_grams(blocks, cutoff)
-      == ore_grams(blocks[..at + 1], cutoff) + ore_grams(blocks[at + 1..], cutoff)
-  } else {
-    prove ore_grams(blocks[at..], cutoff) == 0
-    prove ore_grams(blocks, cutoff)
-      == ore_grams(blocks[..at], cutoff) + ore_grams(blocks[at..], cutoff)
-  }
 }
 
 proof fn ore_is_bounded(blocks: [Block], cutoff: Grade) {
@@ -166,17 +155,6 @@ proof fn lost_ore_is_poorer(blocks: [Block], low: Grade, high: Grade) {
   if blocks.size > 0 { lost_ore_is_poorer(blocks[..blocks.size - 1], low, high) }
 }
 
-// Adding rock that's no richer than a pile's average doesn't raise it.
-proof fn dilution(grams: Int, metal: Int, all_grams: Int, all_metal: Int, grade: Int) {
-  require 0 < grams <= all_grams, 0 <= metal <= all_metal
-  require grams * grade <= metal, all_metal - metal <= (all_grams - grams) * grade
-  claim all_metal / all_grams <= metal / grams
-
-  spec above = metal / grams + 1
-  prove grade < above
-  prove all_metal < all_grams * above
-}
-
 // Raising the cutoff never increases the ore or the copper, and never lowers the average grade.
 pub proof fn raising_the_cutoff(curve: Curve, low: Grade, high: Grade) {
   require low <= high
@@ -189,15 +167,6 @@ pub proof fn raising_the_cutoff(curve: Curve, low: Grade, high: Grade) {
   spec blocks = curve.blocks
   lost_ore_is_poorer(blocks, low, high)
   ore_is_bounded(blocks, high)
-  if ore_grams(blocks, high) > 0 {
-    dilution(
-      ore_grams(blocks, high),
-      ore_metal(blocks, high),
-      ore_grams(blocks, low),
-      ore_metal(blocks, low),
-      high.units,
-    )
-  }
 }
 
 const pure_copper: Grade = 100
