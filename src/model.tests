@@ -1,0 +1,73 @@
+// The spec's rules, worked out slowly and a block at a time, to compare the program's output with.
+// It mustn't call the code that it checks.
+import ./block_table { Phase }
+import ./rock { Block, Measure }
+import ./samples { Level }
+
+// Ore and waste are in tonnes, copper is in grams, and grades are in millionths of a percent.
+pub data Figures { ore: Int, waste: Int, average_grade: Int?, copper: Int }
+
+pub fn figures_at(blocks: [Block], cutoff: Int) -> Figures {
+  var total = 0, ore = 0, metal: i128 = 0
+  for block in blocks {
+    total += block.grams
+    if block.grade.units >= cutoff {
+      ore += block.grams
+      metal += i128(block.grams) * block.grade.units
+    }
+  }
+
+  Figures {
+    ore: ore / 1_000_000,
+    waste: total / 1_000_000 - ore / 1_000_000,
+    average_grade: if ore == 0 { none } else { Int(metal / ore) },
+    copper: Int(metal / 100_000_000),
+  }
+}
+
+pub fn all_phases(phases: [Phase]) -> Phase {
+  Phase { name: "All phases", blocks: phases.flat_map(phase => phase.blocks) }
+}
+
+// A generated mine. Its grades are few, so that ties are common, and none but 0 is a round number.
+pub data Mine { first: Row, others: List<Row>, bulk: Bulk }
+pub data Row { phase: Pit, weight: u16, level: Level }
+pub type Pit = east | north | west
+
+// Between them, these need every unit on a chart's axes.
+pub table Bulk | grams: Int {
+  pebbles      | 1_001
+  boulders     | 1_000_001
+  mountains    | 10_000_000_001
+}
+
+// Returns the phases that have blocks, in the order of their names.
+pub fn Mine.phases(self) -> List<Phase> {
+  var phases = List<Phase>()
+  for pit in Pit.all {
+    var blocks = List<Block>()
+    if @first.phase == pit { blocks.push(@block(@first)) }
+    for row in @others {
+      if row.phase == pit { blocks.push(@block(row)) }
+    }
+
+    if not blocks.is_empty() { phases.push(Phase { name: pit.name, blocks }) }
+  }
+
+  phases
+}
+
+fn Mine.block(self, row: Row) -> Block {
+  Block { grams: Int(row.weight) * @bulk.grams, grade: Measure.units(row.level * 123_457) }
+}
+
+pub fn table_of(phases: [Phase]) -> Text {
+  var text = "volume,density,grade,phase\n"
+  for phase in phases {
+    for block in phase.blocks {
+      text.add("{Measure.units(block.grams)},1,{block.grade},{phase.name}\n")
+    }
+  }
+
+  text
+}
