@@ -1,0 +1,154 @@
+// Checks what a person would read off the finished SVG against the model.
+import ./block_table { Phase }
+import ./chart
+import ./deposit { Deposit }
+import ./mill { Demand }
+import ./model { Figures, Mine }
+import ./reading { Card, Chart, Scale }
+import ./rock { Block, Grade, Measure }
+import ./samples { block }
+
+table Quantity | heading: Str | title: Str {
+  ore          | "Ore"        | "Ore tonnage"
+  grade        | "Grade"      | "Average grade of the ore"
+  copper       | "Cu"         | "Contained copper"
+}
+
+// In millionths, as a scale is.
+fn Quantity.of(self, figures: Figures) -> F64? {
+  match self {
+    :ore => F64(figures.ore * 1_000_000)
+    :grade => F64(try figures.average_grade)
+    :copper => F64(figures.copper)
+  }
+}
+
+fn check_axes(card: Card, legend: Map<Text, Text>) {
+  across = card.cutoff_scale()
+  check_scale(across, card.grid("x"))
+  expect across.first().pixel < across.last().pixel
+  for quantity in Quantity.all {
+    trace = card.trace(quantity.heading)
+    expect legend.get(quantity.title) == trace.group
+    check_scale(trace.scale, card.grid("y"))
+    expect trace.scale.first().pixel > trace.scale.last().pixel
+    ticks = card.all("line", trace.group).filter(line => line.class() == "tick")
+    expect ticks.map(tick => tick.number("y1")) == trace.scale.pixels()
+  }
+}
+
+// A scale starts at 0, is even, and has a label on each of the grid's lines.
+fn check_scale(scale: Scale, grid: [F64]) {
+  expect scale.pixels()[..] == grid
+  expect scale.first().value == 0.0 and scale.last().value > 0.0
+  for tick in scale.ticks { expect scale.shows(tick.pixel, tick.value) }
+}
+
+// Returns all the figures that hold at some cutoff from `low` to `high`.
+fn figures_between(blocks: [Block], low: F64, high: F64) -> List<Figures> {
+  var found: List<Figures> = [
+    model.figures_at(blocks, high.floor().to_int() else panic("a grade fits")),
+  ]
+  for rock in blocks {
+    if low <= F64(rock.grade.units) <= high {
+      found.push(model.figures_at(blocks, rock.grade.units))
+    }
+  }
+
+  found
+}
+
+fn check_curves(card: Card, blocks: [Block]) {
+  across = card.cutoff_scale()
+  blur = across.precision()
+
+  // A curve is drawn from a thousand cutoffs, so a step may come this much early.
+  sampling = (across.last().value / 1000.0).ceil()
+  for quantity in Quantity.all {
+    trace = card.trace(quantity.heading)
+    var reached = across.first().pixel
+    for stretch in trace.stretches {
+      expect reached == stretch.left <= stretch.right <= across.last().pixel
+      reached = stretch.right
+
+      // A true curve only goes one way, so a stretch that's right at both ends is right between.
+      left = across.value_at(stretch.left)
+      right = across.value_at(stretch.right)
+      for (low, high) in [(left - blur, left + blur + sampling), (right - blur, right + blur)] {
+        values = figures_between(blocks, low, high).filter_map(figures => quantity.of(figures))
+        expect values.any(value => trace.scale.shows(stretch.y, value))
+      }
+    }
+
+    // A curve crosses the whole plot, unless it's the average and the ore has run out.
+    end = across.value_at(reached)
+    expect reached == across.last().pixel
+      or figures_between(blocks, end, end + blur + sampling)
+        .any(figures => quantity.of(figures) is none)
+  }
+}
+
+fn check_chart(svg: Str, phases: [Phase], up_to: Grade?) {
+  Chart { legend, cards } = reading.read_chart(svg)
+  var parts = copy phases
+  if phases.size > 1 { parts.insert(0, model.all_phases(phases)) }
+  expect cards.map(card => card.name) == parts.map(part => part.name)
+
+  cutoffs = cards[0].cutoff_scale().ticks.map(tick => tick.value)
+  for at, card in cards {
+    expect card.cutoff_scale().ticks.map(tick => tick.value) == cutoffs
+    check_axes(card, legend)
+    check_curves(card, parts[at].blocks)
+  }
+
+  end = cutoffs[cutoffs.size - 1].round().to_int() else panic("a grade fits")
+  expect (up_to?.units else 0) <= end <= 100_000_000
+  if up_to is none and end < 100_000_000 {
+    for phase in phases {
+      left = model.figures_at(phase.blocks, end)
+      expect left.ore * 100 <= left.ore + left.waste
+    }
+  }
+}
+
+fn draw_and_check(phases: [Phase], demands: [Demand], up_to: Grade? = none) -> Chart {
+  svg = chart.draw(Deposit.parse(model.table_of(phases)), demands, up_to)
+  check_chart(svg, phases, up_to)
+  reading.read_chart(svg)
+}
+
+// A phase's demand, as a percentage of its rock.
+type Share = Int where 1 <= it <= 150
+
+test "any mine's chart reads true" (mine: Mine, shares: [Share; 3], up_to: Grade?) {
+  phases = mine.phases()
+  var demands = List<Demand>()
+  for at, phase in phases {
+    demands.push(max(model.figures_at(phase.blocks, 0).ore * shares[at] / 100, 1))
+  }
+
+  _ = draw_and_check(phases, demands, up_to)
+}
+
+test "each axis is read in its own unit" {
+  (tonnes, ore_unit, copper_unit) =
+    each((3, "t", "t"), (3_000, "kt", "t"), (3_000_000, "Mt", "kt"), (300_000_000, "Mt", "Mt"))
+  weight = Measure.units(tonnes * 1_000_000)
+  phase = Phase { name: "A", blocks: [block(weight, 0.412345), block(weight, 0.876543)] }
+  card = draw_and_check([phase], [tonnes + 1]).cards[0]
+  expect card.trace("Ore").unit == ore_unit and card.trace("Cu").unit == copper_unit
+}
+
+test "the poorest, richest, lightest and heaviest phases read true" {
+  odd = each(block(0, 1), block(0.000001, 0.000001), block(5, 0), block(1_000_000_000, 100))
+  phases = [Phase { name: "A", blocks: [odd] }, Phase { name: "B", blocks: [block(0, 9), odd] }]
+  _ = draw_and_check(phases, [1, each(5, rock.max_tonnes)], each(none, 0, 100))
+}
+
+test "curves read true when their steps are closer together than the pixels" {
+  blocks = List.filled_by(
+    400,
+    at => block(Measure.units((at % 7 + 1) * 337_500_000), Measure.units(at * at * 7)),
+  )
+  _ = draw_and_check([Phase { name: "A", blocks }], [500_000])
+}
