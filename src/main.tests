@@ -1,5 +1,8 @@
 // These tests run the real main on a simulated machine.
 import server/scenarios { CommandResult, check_all_or_nothing, read_file, run_command, write_file }
+import ./block_table { Phase }
+import ./picture
+import ./samples { block }
 
 const blocks = """
   volume,density,grade,phase
@@ -59,6 +62,17 @@ test "each phase is measured against its own demand" with scenarios {
     expect run_command("chart in --mill 1 --mill-for F3=1")
       == refused(2, `--mill-for names "F3", which isn't a phase in the table`)
     expect run_command("chart in --mill 0").exit_code == 2
+  })
+}
+
+test "the options reach the picture" with scenarios {
+  with_tool(() => {
+    svg = run_command("chart in --mill-for F2=300 --mill 4000 --up-to 7").stdout
+    phases = [
+      Phase { name: "F1", blocks: [block(2500, 0.5), block(2500, 1), block(2500, 0.2)] },
+      Phase { name: "F2", blocks: [block(337.5, 0.5)] },
+    ]
+    picture.check_chart(svg, phases, [4000, 300], 7)
   })
 }
 

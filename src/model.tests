@@ -25,6 +25,12 @@ pub fn figures_at(blocks: [Block], cutoff: Int) -> Figures {
   }
 }
 
+// Tries every block's grade. Returns none if no cutoff fills the mill.
+pub fn highest_cutoff(blocks: [Block], demand: Int) -> Int? {
+  grades = blocks.map(block => block.grade.units)
+  grades.filter(grade => figures_at(blocks, grade).ore >= demand).max()
+}
+
 pub fn all_phases(phases: [Phase]) -> Phase {
   Phase { name: "All phases", blocks: phases.flat_map(phase => phase.blocks) }
 }

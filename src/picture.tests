@@ -88,7 +88,71 @@ fn check_curves(card: Card, blocks: [Block]) {
   }
 }
 
-fn check_chart(svg: Str, phases: [Phase], up_to: Grade?) {
+fn check_mill(card: Card, blocks: [Block], demand: Demand) {
+  across = card.cutoff_scale()
+  ore = card.trace("Ore").scale
+  line = card.only("line", "demand")
+  expect (line.number("x1"), line.number("x2")) == (across.first().pixel, across.last().pixel)
+  for end in ["y1", "y2"] { expect ore.shows(line.number(end), F64(demand * 1_000_000)) }
+
+  all = model.figures_at(blocks, 0)
+  var numbers = summary(all) + [demand * 1_000_000]
+  if model.highest_cutoff(blocks, demand) is some(cutoff) {
+    figures = model.figures_at(blocks, cutoff)
+    check_cutoff(card, cutoff, figures)
+    expect not card.elements.any(element => element.group == "short")
+    numbers += [cutoff] + summary(figures) + [figures.waste * 1_000_000]
+  } else {
+    check_shortfall(card, all.ore, demand)
+    expect not card.elements.any(element => element.group == "cutoff" or element.tag == "circle")
+    numbers.push((demand - all.ore) * 1_000_000)
+  }
+
+  expect card.stated_numbers() == numbers
+}
+
+fn check_cutoff(card: Card, cutoff: Int, figures: Figures) {
+  line = card.only("line", "cutoff")
+  x = line.number("x1")
+  expect card.cutoff_scale().shows(x, F64(cutoff)) and line.number("x2") == x
+  label = card.only("text", "cutoff")
+  expect label.text == "Cutoff {"{Measure.units(cutoff)}".without_trailing_zeros()}%"
+  expect label.number("x") == x
+
+  for quantity in Quantity.all {
+    trace = card.trace(quantity.heading)
+    dot = card.only("circle", trace.group)
+    expect dot.number("cx") == x
+    expect quantity.of(figures) is some(value) and trace.scale.shows(dot.number("cy"), value)
+
+    // The dot is on the very corner where its curve steps.
+    expect trace.stretches.any(stretch => stretch.right == x and stretch.y == dot.number("cy"))
+  }
+}
+
+fn check_shortfall(card: Card, tonnes: Int, demand: Demand) {
+  expect card.only("text", "short").text == "Shortfall {(demand - tonnes).with_commas()} t"
+  ore = card.trace("Ore").scale
+  band = card.only("rect", "short")
+  expect ore.shows(band.number("y"), F64(demand * 1_000_000))
+
+  // The band's top and its height are each rounded.
+  bottom = ore.value_at(band.number("y") + band.number("height"))
+  expect (bottom - F64(tonnes * 1_000_000)).abs() <= 2.0 * ore.precision()
+}
+
+// The ore, its average grade and its copper, in millionths, and rounded as NOTES.md says.
+fn summary(figures: Figures) -> List<Int> {
+  average = figures.average_grade else return []
+  copper_step = if figures.copper < 1_000_000_000 { 1_000 } else { 1_000_000 }
+  [
+    figures.ore * 1_000_000,
+    (average + 500) / 1000 * 1000,
+    figures.copper / copper_step * copper_step,
+  ]
+}
+
+pub fn check_chart(svg: Str, phases: [Phase], demands: [Demand], up_to: Grade?) {
   Chart { legend, cards } = reading.read_chart(svg)
   var parts = copy phases
   if phases.size > 1 { parts.insert(0, model.all_phases(phases)) }
@@ -100,6 +164,15 @@ fn check_chart(svg: Str, phases: [Phase], up_to: Grade?) {
     check_axes(card, legend)
     check_curves(card, parts[at].blocks)
   }
+
+  for at, card in cards.last_items(phases.size) { check_mill(card, phases[at].blocks, demands[at]) }
+  if phases.size > 1 {
+    expect cards[0].stated_numbers() == summary(model.figures_at(parts[0].blocks, 0))
+    expect cards[0].elements.all(element => element.group is not "demand" | "cutoff" | "short")
+  }
+
+  expect legend.get("Ore that fills the mill") == "demand"
+  expect legend.get("Highest cutoff that fills it") == "cutoff"
 
   end = cutoffs[cutoffs.size - 1].round().to_int() else panic("a grade fits")
   expect (up_to?.units else 0) <= end <= 100_000_000
@@ -113,7 +186,7 @@ fn check_chart(svg: Str, phases: [Phase], up_to: Grade?) {
 
 fn draw_and_check(phases: [Phase], demands: [Demand], up_to: Grade? = none) -> Chart {
   svg = chart.draw(Deposit.parse(model.table_of(phases)), demands, up_to)
-  check_chart(svg, phases, up_to)
+  check_chart(svg, phases, demands, up_to)
   reading.read_chart(svg)
 }
 
@@ -151,4 +224,12 @@ test "curves read true when their steps are closer together than the pixels" {
     at => block(Measure.units((at % 7 + 1) * 337_500_000), Measure.units(at * at * 7)),
   )
   _ = draw_and_check([Phase { name: "A", blocks }], [500_000])
+}
+
+test "a mark between the sampled cutoffs is on its curves, even beyond --up-to" {
+  phases = [
+    Phase { name: "A", blocks: [block(700, 0.1), block(300, 0.412345), block(100, 0.876543)] },
+    Phase { name: "B", blocks: [block(50, 0.2), block(1, 2.345678), block(0.5, 3)] },
+  ]
+  _ = draw_and_check(phases, [each(100, 101, 400, 1100, 1101), each(1, 52)], each(none, 0.2, 100))
 }

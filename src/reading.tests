@@ -62,6 +62,17 @@ pub fn Card.only(self, tag: Str, group: Str) -> Element {
   element
 }
 
+// Every number in the lines under a card's name, in millionths.
+pub fn Card.stated_numbers(self) -> List<Int> {
+  lines = @elements.filter(element => element.class() == "lead").map(element => element.text)
+  lines.join(" ")
+    .words()
+    .filter_map(word => Millionths.read(word.replace(",", "").trim_chars(around_numbers))?.units)
+}
+
+type Millionths = Decimal(6)
+const around_numbers = ascii_set("(%")
+
 // Values are in millionths of a tonne or of a percent.
 pub data Tick { pixel: F64, value: F64 }
 pub data Scale { ticks: List<Tick> }
