@@ -43,6 +43,8 @@ fn divided(extent: Extent, intervals: Intervals) -> Axis {
 
 // Returns an axis that stands alone, and ends at the first tick that covers `extent`.
 pub fn single(extent: Extent) -> Axis {
+  claim result.step * result.intervals >= extent
+
   axis = divided(extent, 8)
   if extent == 0 { axis } else { Axis { ..axis, intervals: extent.ceil_div(axis.step) } }
 }

@@ -54,13 +54,29 @@ pub fn draw(deposit: Deposit, demands: [Demand], up_to: Grade?) -> Text {
 // The axis goes to `up_to`, or by default to where the ore has all but run out. Either way, it's
 // extended to show the mark of every phase.
 fn shared_axis(phases: [Part], demands: [Demand], up_to: Grade?) -> Axis {
+  proved require demands.size == phases.size
+  claim every at, phase in phases { has_room_for_mark(result, phase, demands[at]) }
+  claim if up_to is some(end) { end.units <= plot.top(result) }
+
   var marks = List<Grade>()
   for at, phase in phases {
+    invariant every done in 0..at {
+      if mill.supply(phases[done].curve, demands[done]) is :fills(cutoff) { marks.has(cutoff) }
+    }
+
     if mill.supply(phase.curve, demands[at]) is :fills(cutoff) { marks.push(cutoff) }
   }
 
   if up_to is some(end) { return axis.single(max(end, marks.max() else 0).units) }
   plot.axis_past(marks + phases.map(phase => plot.start_of_tail(phase.curve)))
+}
+
+spec fn has_room_for_mark(cutoff_axis: Axis, phase: Part, demand: Demand) -> Bool {
+  if mill.supply(phase.curve, demand) is :fills(cutoff) {
+    cutoff.units <= plot.top(cutoff_axis)
+  } else {
+    true
+  }
 }
 
 // Cards go two to a row. If their number is odd, the first gets a row to itself.
@@ -104,6 +120,8 @@ fn whole_card(whole: Part, cutoff_axis: Axis, place: Place) -> Html {
 }
 
 fn phase_card(phase: Part, demand: Demand, cutoff_axis: Axis, place: Place) -> Html {
+  proved require has_room_for_mark(cutoff_axis, phase, demand)
+
   supply = mill.supply(phase.curve, demand)
   marks: List<Grade> = if supply is :fills(cutoff) { [cutoff] } else { [] }
   plotted = Plot(phase.curve, cutoff_axis, marks, demand * rock.grams_per_tonne)
