@@ -32,6 +32,7 @@ spec fn sums(pile: Pile, blocks: [Block]) -> Bool {
 // The blocks can't weigh more than `rock.max_grams` in all.
 pub fn Curve.new(take blocks: List<Block>) -> Curve {
   // No block is lost or counted twice, and their order makes no difference.
+  claim is_permutation(result.blocks, old blocks)
   claim total_grams(result.blocks) == total_grams(old blocks)
   claim every cutoff: Grade {
     ore_grams(result.blocks, cutoff) == ore_grams(old blocks, cutoff)

@@ -1,16 +1,71 @@
 // The curves of a whole mine.
-import ./block_table
+import ./block_table { Phase }
 import ./curve { Curve }
+import ./rock { Block, Grade, ore_grams }
 
 pub data Part { name: Text, curve: Curve }
 
-// `whole` has the blocks of every phase.
-pub data Deposit { whole: Part, phases: List<Part> }
+pub type Deposit { pub readonly whole: Part, pub readonly phases: List<Part> }
+  // "All phases" has every block of every phase, once, and no others.
+  claim is_permutation(@whole.curve.blocks, blocks_of(@phases))
 
 pub fn Deposit.parse(text: Str) -> Deposit {
-  phases = block_table.parse(text)
-  Deposit {
-    whole: Part { name: "All phases", curve: Curve(phases.flat_map(phase => phase.blocks)) },
-    phases: phases.map(phase => Part { name: phase.name, curve: Curve(phase.blocks) }),
+  claim if succeeds {
+    block_table.parse(text) returns phases and has_phases(result, phases)
   }
+
+  Deposit(block_table.parse(text))
+}
+
+fn Deposit.new(phases: [Phase]) -> Deposit {
+  claim has_phases(result, phases)
+
+  whole = Part { name: "All phases", curve: Curve(phases.flat_map(phase => phase.blocks)) }
+  parts = phases.map(phase => Part { name: phase.name, curve: Curve(phase.blocks) })
+  proof same_blocks(parts, phases)
+  Deposit { whole, phases: parts }
+}
+
+// Each phase keeps its place, its name and exactly its own blocks.
+spec fn has_phases(deposit: Deposit, phases: [Phase]) -> Bool {
+  deposit.phases.size == phases.size and every at, part in deposit.phases {
+    part.name == phases[at].name and is_permutation(part.curve.blocks, phases[at].blocks)
+  }
+}
+
+// At any cutoff, the mine's ore is its phases' ore, but for the part of a tonne that each drops.
+pub proof fn phases_add_up(deposit: Deposit, cutoff: Grade) {
+  spec by_phase = ore_tonnes(deposit.phases, cutoff)
+  claim by_phase <= deposit.whole.curve.at(cutoff).ore <= by_phase + max(deposit.phases.size - 1, 0)
+
+  permutation_sum(
+    deposit.whole.curve.blocks,
+    blocks_of(deposit.phases),
+    block => if block.grade >= cutoff { block.grams } else { 0 },
+  )
+  rounding_is_small(deposit.phases, cutoff)
+}
+
+spec fn ore_tonnes(parts: [Part], cutoff: Grade) -> Int {
+  parts.sum(part => ore_grams(part.curve.blocks, cutoff) / 1_000_000)
+}
+
+spec fn blocks_of(parts: [Part]) -> [Block] { parts.flat_map(part => part.curve.blocks) }
+
+proof fn same_blocks(parts: [Part], phases: [Phase]) {
+  require parts.size == phases.size
+  require every at, part in parts { is_permutation(part.curve.blocks, phases[at].blocks) }
+  claim is_permutation(blocks_of(parts), phases.flat_map(phase => phase.blocks))
+
+  if parts.size > 0 {
+    last = parts.size - 1
+    same_blocks(parts[..last], phases[..last])
+  }
+}
+
+proof fn rounding_is_small(parts: [Part], cutoff: Grade) {
+  spec dropped = ore_grams(blocks_of(parts), cutoff) - ore_tonnes(parts, cutoff) * 1_000_000
+  claim 0 <= dropped <= parts.size * 999_999
+
+  if parts.size > 0 { rounding_is_small(parts[..parts.size - 1], cutoff) }
 }
