@@ -58,6 +58,15 @@ fn read_input(input: Path?, out: Path?) -> List<u8> {
 }
 
 fn demands_of(deposit: Deposit, settings: ChartOptions) -> List<Demand> {
+  claim if succeeds {
+    mill.are_demands_of(
+      result,
+      deposit.phases.map(phase => phase.name),
+      settings.usual_demand,
+      settings.phase_demands,
+    )
+  }
+
   names = deposit.phases.map(phase => phase.name)
   mill.demands(names, settings.usual_demand, settings.phase_demands) catch e {
     fail Failure.cannot_start(match e {

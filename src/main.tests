@@ -61,6 +61,8 @@ test "each phase is measured against its own demand" with scenarios {
       == refused(2, `say how many tonnes fill the mill in "F2", with --mill or --mill-for`)
     expect run_command("chart in --mill 1 --mill-for F3=1")
       == refused(2, `--mill-for names "F3", which isn't a phase in the table`)
+    expect run_command("chart in --mill 1 --mill-for F2=1 --mill-for F2=2")
+      == refused(2, `--mill-for names "F2" twice`)
     expect run_command("chart in --mill 0").exit_code == 2
   })
 }

@@ -27,8 +27,15 @@ pub type DemandError = missing(phase: Text) | unknown(phase: Text) | repeated(ph
 
 // Returns the demand for each of `phases`, which is its entry in `by_phase`, or else `usual`.
 pub fn demands(phases: [Text], usual: Demand?, by_phase: [(Text, Demand)]) -> List<Demand> {
+  claim succeeds == is_complete(phases, usual, by_phase)
+  claim if succeeds { are_demands_of(result, phases, usual, by_phase) }
+
   var named = Map<Text, Demand>()
-  for (phase, demand) in by_phase {
+  for at, (phase, demand) in by_phase {
+    invariant names_each_once(phases, by_phase[..at])
+    invariant every entry in by_phase[..at] { named.get(entry.0) == entry.1 }
+    invariant every name, _ in named { is_named(name, by_phase[..at]) }
+
     // A misspelled phase would otherwise get the usual demand, and a wrong cutoff.
     if not phases.has(phase) { fail DemandError.unknown(phase) }
     if named.has(phase) { fail DemandError.repeated(phase) }
@@ -36,4 +43,37 @@ pub fn demands(phases: [Text], usual: Demand?, by_phase: [(Text, Demand)]) -> Li
   }
 
   phases.map(phase => named.get(phase) else usual else fail DemandError.missing(phase))
+}
+
+// A phase gets the demand that's given for it by name. Only if there's none does it get the usual.
+pub spec fn are_demands_of(
+  found: [Demand],
+  phases: [Text],
+  usual: Demand?,
+  by_phase: [(Text, Demand)],
+) -> Bool {
+  found.size == phases.size and every at, phase in phases {
+    if is_named(phase, by_phase) {
+      every entry in by_phase {
+        if entry.0 == phase { found[at] == entry.1 }
+      }
+    } else {
+      usual == found[at]
+    }
+  }
+}
+
+spec fn is_complete(phases: [Text], usual: Demand?, by_phase: [(Text, Demand)]) -> Bool {
+  names_each_once(phases, by_phase)
+    and every phase in phases { usual is not none or is_named(phase, by_phase) }
+}
+
+spec fn names_each_once(phases: [Text], by_phase: [(Text, Demand)]) -> Bool {
+  every at, entry in by_phase {
+    phases.has(entry.0) and every earlier in 0..at { by_phase[earlier].0 != entry.0 }
+  }
+}
+
+spec fn is_named(phase: Text, by_phase: [(Text, Demand)]) -> Bool {
+  any entry in by_phase { entry.0 == phase }
 }
