@@ -25,6 +25,22 @@ data Place { left: Int, top: Int, width: Int }
 pub fn draw(deposit: Deposit, demands: [Demand], up_to: Grade?) -> Text {
   require demands.size == deposit.phases.size
 
+  // Each phase gets one card, in order, with its own demand.
+  claim phase_card.calls.size == deposit.phases.size
+  claim before phase_card(phase, demand, _, _) {
+    phase_card.calls.size < demands.size
+      and phase == deposit.phases[phase_card.calls.size]
+      and demand == demands[phase_card.calls.size]
+  }
+
+  claim if deposit.phases.size > 1 { whole_card called }
+  claim before whole_card(whole, _, _) { whole == deposit.whole }
+
+  // Every plot has the same axis of cutoffs.
+  claim before panel.draw(plotted, _) {
+    plotted.cutoff_axis == shared_axis(deposit.phases, demands, up_to)
+  }
+
   cutoff_axis = shared_axis(deposit.phases, demands, up_to)
 
   // A single phase is the whole mine, so there's no need to show both.
@@ -36,6 +52,8 @@ pub fn draw(deposit: Deposit, demands: [Demand], up_to: Grade?) -> Text {
   }
 
   for at, phase in deposit.phases {
+    invariant phase_card.calls.size == at
+
     cards.push(phase_card(phase, demands[at], cutoff_axis, place_of(cards.size, count)))
   }
 
@@ -115,12 +133,33 @@ fn Place.frame(self) -> Frame {
 }
 
 fn whole_card(whole: Part, cutoff_axis: Axis, place: Place) -> Html {
+  claim panel.draw called
+  claim before panel.draw(plotted, _) { plot.draws(plotted, whole.curve) }
+
   drawing = panel.draw(Plot(whole.curve, cutoff_axis, [], 0), place.frame())
   card(whole.name, [describe_rock(whole)], drawing, place)
 }
 
 fn phase_card(phase: Part, demand: Demand, cutoff_axis: Axis, place: Place) -> Html {
   proved require has_room_for_mark(cutoff_axis, phase, demand)
+
+  claim panel.draw called and panel.mark_demand called
+  claim before panel.draw(shown, _) { plot.draws(shown, phase.curve) }
+  claim before panel.mark_demand(shown, _, tonnes) {
+    tonnes == demand and demand * 1_000_000 <= plot.top(shown.ore_axis)
+  }
+
+  // A phase is marked with its cutoff or with its shortfall, and never with both.
+  claim panel.mark_cutoff called or panel.mark_shortfall called
+  claim before panel.mark_cutoff(shown, _, marked, figures) {
+    mill.supply(phase.curve, demand) == :fills(marked)
+      and figures == phase.curve.at(marked)
+      and plot.is_exact_at(shown.points, phase.curve, marked)
+  }
+
+  claim before panel.mark_shortfall(_, _, tonnes, lacking) {
+    tonnes == demand and mill.supply(phase.curve, demand) == :short(lacking)
+  }
 
   supply = mill.supply(phase.curve, demand)
   marks: List<Grade> = if supply is :fills(cutoff) { [cutoff] } else { [] }

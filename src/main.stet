@@ -58,14 +58,7 @@ fn read_input(input: Path?, out: Path?) -> List<u8> {
 }
 
 fn demands_of(deposit: Deposit, settings: ChartOptions) -> List<Demand> {
-  claim if succeeds {
-    mill.are_demands_of(
-      result,
-      deposit.phases.map(phase => phase.name),
-      settings.usual_demand,
-      settings.phase_demands,
-    )
-  }
+  claim if succeeds { follows_options(result, deposit, settings) }
 
   names = deposit.phases.map(phase => phase.name)
   mill.demands(names, settings.usual_demand, settings.phase_demands) catch e {
@@ -78,7 +71,18 @@ fn demands_of(deposit: Deposit, settings: ChartOptions) -> List<Demand> {
   }
 }
 
+spec fn follows_options(demands: [Demand], deposit: Deposit, settings: ChartOptions) -> Bool {
+  names = deposit.phases.map(phase => phase.name)
+  mill.are_demands_of(demands, names, settings.usual_demand, settings.phase_demands)
+}
+
 fn run(options: Options) {
+  claim before chart.draw(drawn, demands, up_to) {
+    options.command is :chart(_, asked)
+      and follows_options(demands, drawn, asked)
+      and up_to == asked.up_to
+  }
+
   out = options.out?.path()
   match options.command {
     :chart(blocks, settings) => {
