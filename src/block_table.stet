@@ -30,7 +30,7 @@ pub fn parse(text: Str) -> List<Phase> fails BadTable {
 }
 
 fn parse_rows(text: Str) -> List<Phase> {
-  separator = csv.guess_separator(text)
+  separator = find_separator(text)
   var rows = csv.named_reader(text, separator)
   layout = Layout {
     volume: find_column(rows, :volume),
@@ -57,6 +57,26 @@ fn parse_rows(text: Str) -> List<Phase> {
   phases
 }
 
+const separators: List<csv.Separator> = [',', ';', '\t', '|']
+
+// The headings decide, since a guess can be misled by commas in a column that we ignore. If none
+// fits them, the table is bad, and the guess only serves to say why.
+fn find_separator(text: Str) -> csv.Separator {
+  separators.first_where(separator => splits_headings(text, separator))
+    else csv.guess_separator(text)
+}
+
+fn splits_headings(text: Str, separator: csv.Separator) -> Bool {
+  var rows = csv.reader(text, separator)
+  _ = rows.next() catch csv.ParseError(_) { return false }
+  Column.all.all(column => rows.row.any(heading => column.is_named(heading)))
+}
+
+fn Column.is_named(self, heading: Str) -> Bool {
+  name = heading.trim().lower_ascii()
+  name == @name or name == @spanish
+}
+
 fn problem(rows: csv.Reader, reason: Str) -> BadTable { BadTable { line: rows.line, reason } }
 
 fn bad_cell(rows: csv.Reader, at: Size, column: Column) -> BadTable {
@@ -66,8 +86,7 @@ fn bad_cell(rows: csv.Reader, at: Size, column: Column) -> BadTable {
 fn find_column(rows: csv.Reader, column: Column) -> Size {
   var found: Size? = none
   for at, heading in rows.names {
-    name = heading.trim().lower_ascii()
-    if name != column.name and name != column.spanish { continue }
+    if not column.is_named(heading) { continue }
     if found is not none { fail problem(rows, "two columns give the {column.name}") }
     found = at
   }
@@ -80,10 +99,18 @@ fn Layout.block(self, rows: csv.Reader) -> Block {
   density =
     Density.of(@number(rows, @density, :density)) else fail bad_cell(rows, @density, :density)
   grade = Grade.of(@number(rows, @grade, :grade)) else fail bad_cell(rows, @grade, :grade)
+  Block { grams: weigh(volume, density), grade }
+}
+
+fn weigh(volume: Volume, density: Density) -> Grams {
+  claim never panics
+
+  // The weight is right to the nearest gram. The product is in millionths of a gram.
+  claim -500_000 <= result * 1_000_000 - volume.units * density.units <= 500_000
 
   // A millionth of a tonne is a gram.
   tonnes = Measure.units(volume.units).mul(density, :half_even) else panic("a block's weight fits")
-  Block { grams: tonnes.units, grade }
+  tonnes.units
 }
 
 // In Chile 1.500 is fifteen hundred, so a table gets one decimal mark, and the other is refused.

@@ -1,4 +1,5 @@
-import ./samples { block }
+import ./model { Pit }
+import ./samples { Level, block, grade_of }
 
 const header = "volume,density,grade,phase\n"
 
@@ -19,6 +20,15 @@ test "a Chilean spreadsheet has Spanish headings, semicolons and decimal commas"
   expect parse("\u{feff}Fase;X;Ley;Densidad;Volumen\r\nCañón;7;0,45;2,5;1000\r\n")
     == [Phase { name: "Cañón", blocks: [block(2500, 0.45)] }]
 }
+
+test "commas in a column that's ignored don't hide the semicolons" {
+  (heading, note) = each(("x, y, z, a, b, c", "1,2,3"), ("note", "\"1,1,1,A\n1;1;1;A\""))
+  phases = parse("phase;{heading};volume;density;grade\n" + "A;{note};1;2;1\n".repeat(3))
+  expect phases == [Phase { name: "A", blocks: List.filled(3, block(2, 1)) }]
+}
+
+expect refusal("volume;density;phase\n1;1;A") == "1: no column is named grade or ley"
+expect refusal("grade|phase|volume|density\n1|A|1|1") == "accepted"
 
 test "one grade is the same however it's written" {
   grade = each("0.3", ".30", "3e-1", "0.30000000000000004", "0.29999998")
@@ -63,4 +73,71 @@ test "a damaged table is refused, or read without a panic" (position: u16, new_b
   index = Int(position) % input.size
   if new_byte is some(byte) { input[index] = byte } else { input.truncate(index) }
   _ = refusal(input.utf8_lossy())
+}
+
+// A generated row, whose volume and density are in thousandths.
+data Row { volume: u16, density: u8, level: Level, phase: Pit, before: Filler }
+
+// What comes before a row. A long note puts the row itself on two lines.
+type Filler = nothing | blank_line | empty_cells | long_note
+
+table Dialect | separator: Str | mark: Str | ending: Str {
+  commas      | ","            | "."       | "\n"
+  semicolons  | ";"            | ","       | "\r\n"
+  tabs        | "\t"           | "."       | "\n"
+}
+
+// `turn` rotates the columns.
+data Style { dialect: Dialect, turn: u8 }
+
+fn Style.line(self, cells: [Text]) -> Text {
+  first = Int(@turn) % cells.size
+  (copy cells[first..] + cells[..first]).join(@dialect.separator) + @dialect.ending
+}
+
+fn Style.number(self, thousandths: Int) -> Text {
+  "{thousandths / 1000}{@dialect.mark}{(thousandths % 1000).zero_pad(3)}"
+}
+
+fn Style.cells(self, row: Row) -> List<Text> {
+  note: Text = if row.before == :long_note { "\"1,1,1,A\n1;1;1;A\"" } else { "" }
+  [@number(row.volume), @number(row.density), @number(row.level * 125), row.phase.name, note]
+}
+
+fn Style.table(self, rows: [Row]) -> Text {
+  var text = @line(["volume", "density", "grade", "phase", "note"])
+  for row in rows {
+    if row.before == :blank_line { text.add(@dialect.ending) }
+    if row.before == :empty_cells { text.add(@line(["", " ", "", "", ""])) }
+    text.add(@line(@cells(row)))
+  }
+
+  text
+}
+
+test "every row becomes one block of its own phase" (first: Row, others: List<Row>, style: Style) {
+  rows = [first] + others
+  var expected = List<Phase>()
+  for pit in Pit.all {
+    blocks = rows
+      .filter(row => row.phase == pit)
+      .map(row => Block { grams: Int(row.volume) * row.density, grade: grade_of(row.level) })
+    if not blocks.is_empty() { expected.push(Phase { name: pit.name, blocks }) }
+  }
+
+  expect parse(style.table(rows)) == expected
+}
+
+test "a bad row anywhere is refused with its line" (above: List<Row>, row: Row, style: Style) {
+  start = style.table(above)
+  var cells = style.cells(row)
+  match each("blank", "negative", "missing", "extra") {
+    "blank" => cells[each(0..4)] = " "
+    "negative" => cells[each(0..3)] = "-99"
+    "missing" => _ = cells.remove(each(0..5))
+    else => cells.push("1")
+  }
+
+  text = start + style.line(cells) + style.line(style.cells(row))
+  expect refusal(text).starts_with("{start.count("\n") + 1}: ")
 }
