@@ -31,7 +31,11 @@ pub fn parse(text: Str) -> List<Phase> fails BadTable {
 
 fn parse_rows(text: Str) -> List<Phase> {
   separator = find_separator(text)
-  var rows = csv.named_reader(text, separator)
+
+  // A named reader would refuse a short row of empty cells, or two ignored columns with one name.
+  var rows = csv.reader(text, separator)
+  _ = rows.next()
+  width = rows.row.size
   layout = Layout {
     volume: find_column(rows, :volume),
     density: find_column(rows, :density),
@@ -44,6 +48,9 @@ fn parse_rows(text: Str) -> List<Phase> {
   while rows.next() {
     // A spreadsheet writes a row of empty cells for a blank line.
     if rows.row.all(cell => cell.is_blank()) { continue }
+    if rows.row.size != width {
+      fail problem(rows, "a row has a different number of cells than the header")
+    }
 
     block = layout.block(rows)
     total = Grams.of(total + block.grams)
@@ -83,9 +90,10 @@ fn bad_cell(rows: csv.Reader, at: Size, column: Column) -> BadTable {
   problem(rows, "the {column.name} must be {column.expected}, but is \"{rows.row[at]}\"")
 }
 
+// `rows` is at the header.
 fn find_column(rows: csv.Reader, column: Column) -> Size {
   var found: Size? = none
-  for at, heading in rows.names {
+  for at, heading in rows.row {
     if not column.is_named(heading) { continue }
     if found is not none { fail problem(rows, "two columns give the {column.name}") }
     found = at

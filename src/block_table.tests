@@ -30,6 +30,16 @@ test "commas in a column that's ignored don't hide the semicolons" {
 expect refusal("volume;density;phase\n1;1;A") == "1: no column is named grade or ley"
 expect refusal("grade|phase|volume|density\n1|A|1|1") == "accepted"
 
+test "a row of empty cells is skipped, however many it has" {
+  empty = each("   ", ",,", ",,,,,,")
+  expect parse("{header}1,2,1,A\n{empty}\n1,3,1,A")[0].blocks == [block(2, 1), block(3, 1)]
+}
+
+test "columns that are ignored may share a heading" {
+  expect parse("x,volume,density,grade,phase,x\n7,1,2,1,A,8")[0].blocks == [block(2, 1)]
+  expect refusal("volume,density,grade,phase,grade\n1,2,1,A,2") == "1: two columns give the grade"
+}
+
 test "one grade is the same however it's written" {
   grade = each("0.3", ".30", "3e-1", "0.30000000000000004", "0.29999998")
   expect parse("{header}1,1,{grade},A")[0].blocks == [block(1, 0.3)]
