@@ -50,8 +50,15 @@ fn read_deposit(input: Path?, out: Path?) -> Deposit {
 }
 
 fn read_input(input: Path?, out: Path?) -> List<u8> {
-  if input is some(source) and out is some(target) and io.is_same_file(source, target) {
-    fail Failure.cannot_start("--out would overwrite the table of blocks")
+  if out is some(target) {
+    overwrite = Failure.cannot_start("--out would overwrite the table of blocks")
+    if input is some(source) {
+      if io.is_same_file(source, target) { fail overwrite }
+    } else if io.open_stdin() is some(file) {
+      // Standard input was redirected from a file, which now has to be read in its place.
+      if io.stat(target) is some(saved) and saved.is_same_file(file.stat()) { fail overwrite }
+      return file.read_all()
+    }
   }
 
   io.reader_or_stdin(input).read_all()

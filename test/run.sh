@@ -22,6 +22,14 @@ printf 'volume,density,grade,phase\n1000,2.5,0.5,F1\n1000,2.5,1,F1\n' > in
 expect_exit 0 "$PROGRAM" sweep in
 expect_text out 'F1,0.6,2500,2500,5000,1,25'
 
+# A table that's redirected to standard input is safe from --out too.
+cp in kept
+expect_exit 2 "$PROGRAM" sweep - -o in < in
+expect_text err 'would overwrite the table'
+cmp in kept
+expect_exit 0 "$PROGRAM" sweep - -o kept < in
+expect_text kept 'F1,0.6,2500,2500,5000,1,25'
+
 expect_exit 2 "$PROGRAM" sweep missing
 expect_text err 'no such file or folder'
 
