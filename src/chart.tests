@@ -62,3 +62,16 @@ test "cards stay on the page and don't overlap" {
       or (place.top == before.top and place.left > before.left + before.width)
   }
 }
+
+// Color is all that ties a curve to its axis and to the legend.
+test "each curve has a color of its own, which its axis shares" {
+  svg = chart_of("1,2,1,A")
+  var colors = Set<Text>()
+  for series in Series.all {
+    (_, some(rule)) = svg.cut_text(".{series.name} path, .{series.name} line \{ stroke: ")
+      else panic("{series.name} has no color")
+    colors.add(rule.cut(' ').0)
+  }
+
+  expect colors.size == Series.all.size
+}
