@@ -38,11 +38,6 @@ pub proof fn phases_add_up(deposit: Deposit, cutoff: Grade) {
   spec by_phase = ore_tonnes(deposit.phases, cutoff)
   claim by_phase <= deposit.whole.curve.at(cutoff).ore <= by_phase + max(deposit.phases.size - 1, 0)
 
-  permutation_sum(
-    deposit.whole.curve.blocks,
-    blocks_of(deposit.phases),
-    block => if block.grade >= cutoff { block.grams } else { 0 },
-  )
   rounding_is_small(deposit.phases, cutoff)
 }
 

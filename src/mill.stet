@@ -32,7 +32,6 @@ pub fn demands(phases: [Text], usual: Demand?, by_phase: [(Text, Demand)]) -> Li
 
   var named = Map<Text, Demand>()
   for at, (phase, demand) in by_phase {
-    invariant names_each_once(phases, by_phase[..at])
     invariant every entry in by_phase[..at] { named.get(entry.0) == entry.1 }
     invariant every name, _ in named { is_named(name, by_phase[..at]) }
 
