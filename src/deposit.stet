@@ -11,7 +11,7 @@ pub type Deposit { pub readonly whole: Part, pub readonly phases: List<Part> }
 
 pub fn Deposit.parse(text: Str) -> Deposit {
   claim if succeeds {
-    block_table.parse(text) returns phases and has_phases(result, phases)
+    last block_table.parse(read) returned phases and read == text and has_phases(result, phases)
   }
 
   Deposit(block_table.parse(text))
