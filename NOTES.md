@@ -4,6 +4,7 @@
 - **How much fills the mill?** The spec gives no figure, and no length for a phase. The user gives the tonnes that the mill needs over a whole phase. Each phase has to fill it from its own blocks, with no stockpile from another.
 - **Where are tonnes made whole?** Rounding each block would add up to a real error over a large model, so only sums are rounded, and downward, so that ore is never overstated. The cost is that the tonnes for all phases together can exceed the sum of the phases' tonnes, by less than a tonne for each phase.
 - **Is a block exactly at the cutoff ore?** Yes, since the cutoff is "the lowest grade worth sending to the mill".
+- **May a phase be named "All phases"?** It's accepted, and counted like any other. But then two cards, and two runs of the sweep's rows, have that name, and the whole mine's is the first.
 
 ## Rules that must always hold
 1. Ore and waste add up to the total, in whole tonnes, at every cutoff.
@@ -13,12 +14,15 @@
 5. A phase that can't fill the mill gets no cutoff, and is labeled with the tonnes that it lacks.
 6. The ticks of a chart's three vertical axes sit on the same grid lines, and no curve runs off its axis.
 7. No row of the table is silently dropped or misread. A bad one stops the run, and its line is named.
+8. "All phases" holds exactly the blocks of the phases, and each phase is measured against its own demand.
+9. Read off the axes' own labels and units, a chart's curves and marks give the true figures.
 
 ## Other rules
 - Numbers in the table are rounded to six decimal places, so 0.30000000000000004 and 0.3 are one grade. A block is weighed to the nearest gram.
 - An empty cell, or a code such as -99 for an unknown grade, stops the run. A row whose cells are all empty is skipped. A block of no volume or density is accepted, and weighs nothing.
+- The separator is whichever of a comma, a semicolon, a tab or a bar splits the first row into the four headings.
 - Headings ignore case. Phase names don't, though spaces around them are dropped. Phases are listed by name, with "Fase 2" before "Fase 10".
-- A chart needs a demand for every phase. `--mill-for` is refused if it names a phase that isn't in the table, or names one twice.
+- A chart needs a demand for every phase. `--mill-for` is refused if it names a phase that isn't in the table, or names one twice. It can't name a phase that has = in its name, which has to use `--mill`.
 - Every card shares one axis of cutoffs, which ends on a round tick, and goes past `--up-to` if a phase's mark needs it to. Each card has its own vertical scales.
 - The curves are drawn from a thousand cutoffs across the chart. Marked cutoffs and the figures above each plot come from every block.
 - The chart rounds average grades to three places. It rounds copper down, to whole tonnes, or to three places below 1,000 t. Where there's no ore there's no average, so its curve ends and its cell in the sweep is empty.

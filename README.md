@@ -25,12 +25,31 @@ It's a CSV file in UTF-8, with these columns in any order. Other columns are ign
 A table that's separated by semicolons takes decimal commas, as a Chilean spreadsheet writes it. Any other takes decimal points. Thousands separators are refused. The blocks may weigh up to 10¹² t in all. Ten million of them take a few seconds and about 1.2 GB.
 
 ## What's proved
-For any blocks, once they've been read and weighed:
+The proofs start once the table has been read into phases of blocks, and stop where tonnes and grades become pixels and text. They cover every run that finishes.
+
+**The figures**
 - Ore and waste add up to the total, in whole tonnes, at every cutoff.
 - The tonnage, average grade and copper at a cutoff are those of exactly the blocks at or above it, rounded down. So blocks of equal grade switch together, and their order doesn't matter.
 - Raising the cutoff never increases the tonnage or the copper, and never lowers the average grade. The average is never below the cutoff.
+- Each phase keeps its name and exactly its own blocks. "All phases" has each of those blocks once, and no others. Its ore is at least the sum of the phases' ore, and exceeds that by less than a tonne for each phase.
+- A volume and a density are multiplied to the nearest gram. Reading them is only tested.
+
+**The mill**
+- Each phase is charted with its `--mill-for`, or with `--mill` if it has none. They're refused just when a phase has neither, or `--mill-for` names a phase twice or one that isn't there.
 - The cutoff that's found for a phase fills the mill, and no higher one does. If there's none, the shortfall is what the mill still lacks with every block sent to it.
-- A plot's three vertical axes have the same number of ticks, and each reaches as high as its curve.
+
+**What the drawing code is given**
+- Each phase gets one card, with its own curve, its own demand, and either its cutoff or its shortfall. If there are several phases, "All phases" gets a card with its own curve.
+- Every card has the same axis of cutoffs, which reaches `--up-to` and every phase's mark.
+- A plot's points are on its curve, in order, and go to the end of that axis. They give the exact figures at 0, at each thousandth of the axis, and at the marked cutoff. Between those, a step may be drawn up to a thousandth of the axis early.
+- A plot's three vertical axes have the same number of ticks, and each reaches as high as its points. The axis of ore also reaches the mill's demand.
 
 ## What's only tested
-Reading the table, weighing its blocks and grouping them by phase; matching the mill's demands to phases; choosing the cutoffs to plot; and writing the numbers, curves and marks into the SVG and the CSV. One test runs a million blocks through both commands, and compares them with sums that it works out separately. Overflow is checked at run time wherever it isn't proved impossible.
+- **Reading the table** and grouping its blocks by phase. Generated tables, with different separators and orders of columns, have to give back every row, or name the line of the bad one.
+- **The SVG.** Tests read the finished chart as a person does, taking each scale from its labels and its unit. They compare the curves, the marks and the stated figures with a plain model, on generated mines. They read positions and don't render the picture, so they wouldn't notice text that overlaps.
+- **The choice of axes:** that ticks are round, that little room is wasted, and where the chart ends by default.
+- **The sweep's CSV,** which has to equal the model's on generated mines.
+- **The command line and files:** reading the options, the exit codes, and that `--out` spares the table and is saved whole or not at all.
+- **Size.** A million blocks go through both commands. The sweep, and the chart's cutoffs and shortfall, are compared with sums that are worked out separately.
+
+Overflow, indexes and the ranges of numbers are checked at run time wherever they aren't proved safe.
