@@ -67,6 +67,14 @@ test "each phase is measured against its own demand" with scenarios {
   })
 }
 
+test "--mill-for can name a phase that has = in its name" with scenarios {
+  with_tool(() => {
+    table = "volume,density,grade,phase\n1,2,1,Z=3200"
+    result = run_command("chart - --mill-for Z=3200=5", input: table)
+    expect result.stderr == "" and result.stdout.contains(">Shortfall 3 t<")
+  })
+}
+
 test "the options reach the picture" with scenarios {
   with_tool(() => {
     svg = run_command("chart in --mill-for F2=300 --mill 4000 --up-to 7").stdout
