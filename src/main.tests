@@ -1,4 +1,5 @@
 // These tests run the real main on a simulated machine.
+import shlex
 import server/scenarios { CommandResult, check_all_or_nothing, read_file, run_command, write_file }
 import ./block_table { Phase }
 import ./picture
@@ -72,6 +73,34 @@ test "--mill-for can name a phase that has = in its name" with scenarios {
     table = "volume,density,grade,phase\n1,2,1,Z=3200"
     result = run_command("chart - --mill-for Z=3200=5", input: table)
     expect result.stderr == "" and result.stdout.contains(">Shortfall 3 t<")
+  })
+}
+
+// The pieces of a generated name. Most mean something to a command line, to CSV or to XML.
+table Piece | text: Str {
+  letter    | "F"
+  digit     | "1"
+  accented  | "ñ"
+  words     | "a b"
+  equals    | "="
+  minus     | "-"
+  comma     | ","
+  quote     | "\""
+  bracket   | "<"
+}
+
+fn row_in(phase: Str) -> Text { "1,2,1,\"{phase.replace("\"", "\"\"")}\"\n" }
+
+test "--mill-for can name any phase that a table can" (first: Piece, others: List<Piece>)
+    with scenarios {
+  name = ([first] + others).map(piece => piece.text).join("")
+  with_tool(() => {
+    result = run_command(
+      shlex.join(["chart", "-", "--mill", "1", "--mill-for", "{name}=5"]),
+      input: "volume,density,grade,phase\n{row_in(name)}{row_in("other")}",
+    )
+    expect result.stderr == ""
+    expect result.stdout.count(">Shortfall 3 t<") == 1 and result.stdout.count(">Cutoff 1%<") == 1
   })
 }
 
