@@ -22,7 +22,7 @@
 - An empty cell, or a code such as -99 for an unknown grade, stops the run. A row whose cells are all empty is skipped. A block of no volume or density is accepted, and weighs nothing.
 - The separator is whichever of a comma, a semicolon, a tab or a bar splits the first row into the four headings.
 - Headings ignore case. Phase names don't, though spaces around them are dropped. Phases are listed by name, with "Fase 2" before "Fase 10".
-- A chart needs a demand for every phase. `--mill-for` is refused if it names a phase that isn't in the table, or names one twice. It can't name a phase that has = in its name, which has to use `--mill`.
+- A chart needs a demand for every phase. `--mill-for` is refused if it names a phase that isn't in the table, or names one twice.
 - Every card shares one axis of cutoffs, which ends on a round tick, and goes past `--up-to` if a phase's mark needs it to. Each card has its own vertical scales.
 - The curves are drawn from a thousand cutoffs across the chart. Marked cutoffs and the figures above each plot come from every block.
 - The chart rounds average grades to three places. It rounds copper down, to whole tonnes, or to three places below 1,000 t. Where there's no ore there's no average, so its curve ends and its cell in the sweep is empty.

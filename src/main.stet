@@ -5,7 +5,7 @@ import system
 import ./block_table { BadTable }
 import ./chart
 import ./deposit { Deposit }
-import ./mill { Demand }
+import ./mill { Demand, PhaseDemand }
 import ./rock { Grade }
 import ./sweep
 
@@ -22,7 +22,7 @@ type Command =
 
 data ChartOptions {
   usual_demand: Demand?,  // the ore that fills the mill during one phase
-  phase_demands: List<(Text, Demand)>,  // the same for the named phase, in place of --mill
+  phase_demands: List<PhaseDemand>,  // the same for the named phase, in place of --mill
   up_to: Grade?,  // how far to sweep the cutoff, instead of to where 1% of the rock is left
 }
 

@@ -94,9 +94,12 @@ fn row_in(phase: Str) -> Text { "1,2,1,\"{phase.replace("\"", "\"\"")}\"\n" }
 test "--mill-for can name any phase that a table can" (first: Piece, others: List<Piece>)
     with scenarios {
   name = ([first] + others).map(piece => piece.text).join("")
+
+  // As in any command, a value that starts with a dash has to be joined to its option.
+  gap = if first == :minus { "=" } else { " " }
   with_tool(() => {
     result = run_command(
-      shlex.join(["chart", "-", "--mill", "1", "--mill-for", "{name}=5"]),
+      "chart - --mill 1 --mill-for{gap}{shlex.join(["{name}=5"])}",
       input: "volume,density,grade,phase\n{row_in(name)}{row_in("other")}",
     )
     expect result.stderr == ""
