@@ -107,6 +107,15 @@ test "--mill-for can name any phase that a table can" (first: Piece, others: Lis
   })
 }
 
+test "a phase isn't split in two by a difference that can't be seen" with scenarios {
+  other = each("Can\u{303}o\u{301}n 1", "Cañón\u{a0}1", "Cañón  1", "\u{feff}Cañón 1\u{200b}")
+  with_tool(() => {
+    table = "volume,density,grade,phase\n{row_in("Cañón 1")}{row_in(other)}"
+    svg = run_command("chart - --mill 4", input: table).stdout
+    expect svg.count(">Shortfall ") == 0 and svg.count(">Cutoff 1%<") == 1
+  })
+}
+
 test "the options reach the picture" with scenarios {
   with_tool(() => {
     svg = run_command("chart in --mill-for F2=300 --mill 4000 --up-to 7").stdout
