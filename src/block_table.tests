@@ -50,6 +50,11 @@ test "numbers in the names of phases are in order" {
   expect phases.map(phase => phase.name).join(" ") == "E F2 F2b F10"
 }
 
+test "names that look different are different phases" {
+  other = each("Cañón1", "Canon 1", "cañón 1", "Cañón 01", "Cañón ¹")
+  expect parse("{header}1,1,1,Cañón 1\n1,1,1,{other}").size == 2
+}
+
 test "a bad cell is refused with its line" {
   grade = each("-99", "100.1", "", "nan", "1e400", "1e30", "0.5%")
   expect refusal("{header}1,1,1,A\n1,1,{grade},A")
@@ -59,6 +64,7 @@ test "a bad cell is refused with its line" {
 expect refusal("{header}-1,1,1,A") == `2: the volume must be from 0 to 1000000000 m³, but is "-1"`
 expect refusal("{header}1,2700,1,A") == `2: the density must be from 0 to 25 t/m³, but is "2700"`
 expect refusal("{header}1,1,1,") == `2: the phase must be a name on one line, but is ""`
+expect refusal("{header}1,1,1,\u{200b}").starts_with("2: the phase must be")
 expect refusal("{header}1,1,1,a\u{1}").starts_with("2: the phase must be")
 expect refusal("{header}1,1,1\n").starts_with("2: ")
 expect refusal(header).ends_with("the table has no blocks")

@@ -116,6 +116,47 @@ test "a phase isn't split in two by a difference that can't be seen" with scenar
   })
 }
 
+// Something that a reader sees, and two other ways for a file to hold it.
+table Glyph | usual: Str | second: Str | third: Str {
+  letter    | "F"        | "F\u{200b}" | "\u{feff}F"
+  digit     | "1"        | "1\u{ad}"   | "\u{2060}1"
+  accented  | "ñ"        | "n\u{303}"  | "n\u{200b}\u{303}"
+  words     | "a b"      | "a\u{a0}b"  | "a \u{200b} b"
+}
+
+type Way = usual | second | third
+
+// A glyph, with the ways that it's held in two rows of the table and on the command line.
+data Written { glyph: Glyph, ways: [Way; 3] }
+
+fn spelling(name: [Written], place: Int) -> Text {
+  name
+    .map(written => match written.ways[place] {
+      :usual => written.glyph.usual
+      :second => written.glyph.second
+      :third => written.glyph.third
+    })
+    .join("")
+}
+
+fn chart_with(first_row: Str, second_row: Str, option: Str) -> CommandResult {
+  run_command(
+    shlex.join(["chart", "-", "--mill-for", "{option}=4"]),
+    input: "volume,density,grade,phase\n{row_in(first_row)}{row_in(second_row)}",
+  )
+}
+
+test "names that look the same give the same chart" (first: Written, others: List<Written>)
+    with scenarios {
+  name = [first] + others
+  usual = name.map(written => written.glyph.usual).join("")
+  with_tool(() => {
+    expected = chart_with(usual, usual, usual)
+    expect expected.stdout.contains("<title>{usual}</title>")
+    expect chart_with(spelling(name, 0), spelling(name, 1), " {spelling(name, 2)} ") == expected
+  })
+}
+
 test "the options reach the picture" with scenarios {
   with_tool(() => {
     svg = run_command("chart in --mill-for F2=300 --mill 4000 --up-to 7").stdout
