@@ -1,6 +1,7 @@
 // Reads the production office's table of blocks, as CSV.
 import csv
 import unicode
+import ./phase_name
 import ./rock { Block, Grade, Grams, Measure }
 
 pub data Phase { name: Text, blocks: List<Block> }
@@ -55,7 +56,13 @@ fn parse_rows(text: Str) -> List<Phase> {
     block = layout.block(rows)
     total = Grams.of(total + block.grams)
       else fail problem(rows, "the blocks weigh more than {rock.max_tonnes.with_commas()} t in all")
-    blocks_by_phase.get_or_insert(layout.phase_name(rows), []).push(block)
+
+    // Tidying a name is slow, and nearly every row has one that's already known.
+    if edit blocks_by_phase.get(rows.row[layout.phase]) is some(blocks) {
+      blocks.push(block)
+    } else {
+      blocks_by_phase.get_or_insert(layout.phase_name(rows), []).push(block)
+    }
   }
 
   if blocks_by_phase.is_empty() { fail problem(rows, "the table has no blocks") }
@@ -142,9 +149,10 @@ fn parse_measure(text: Str) -> Measure? {
   Measure.read(text) else Measure.from_float(try text.to_float(), :half_even)
 }
 
-fn Layout.phase_name(self, rows: csv.Reader) -> Str {
-  name = unicode.trim(rows.row[@phase])
-  if name.is_empty() or not is_printable(name) { fail bad_cell(rows, @phase, :phase) }
+fn Layout.phase_name(self, rows: csv.Reader) -> Text {
+  cell = unicode.trim(rows.row[@phase])
+  name = phase_name.tidy(cell)
+  if name.is_empty() or not is_printable(cell) { fail bad_cell(rows, @phase, :phase) }
   name
 }
 

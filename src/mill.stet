@@ -1,5 +1,6 @@
 // Whether a phase can fill the mill, and at what cutoff.
 import ./curve { Curve }
+import ./phase_name
 import ./rock { Grade, grams_per_tonne, max_tonnes }
 
 // The tonnes of ore that fill the mill for the length of a phase.
@@ -18,7 +19,7 @@ pub PhaseDemand is FromText {
   fn read(text: Str) -> PhaseDemand? {
     // A phase's name may have = in it, but a number can't.
     (phase, some(digits)) = text.cut_last('=') else return none
-    PhaseDemand { phase, tonnes: try Demand.of(try digits.to_int()) }
+    PhaseDemand { phase: phase_name.tidy(phase), tonnes: try Demand.of(try digits.to_int()) }
   }
 }
 

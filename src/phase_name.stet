@@ -1,0 +1,13 @@
+// When two names are the same phase.
+import unicode
+
+// Returns one spelling for all the names that a reader can't tell apart. It has no invisible
+// characters, one plain space between words, and its accents joined to their letters.
+pub fn tidy(name: Str) -> Text {
+  var visible = ""
+  for c in name.chars {
+    if not unicode.is_default_ignorable(c) { visible.push_char(c) }
+  }
+
+  unicode.nfc(unicode.words(visible).join(" "))
+}
