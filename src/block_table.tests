@@ -50,6 +50,11 @@ test "numbers in the names of phases are in order" {
   expect phases.map(phase => phase.name).join(" ") == "E F2 F2b F10"
 }
 
+test "leading zeros don't move a phase" {
+  phases = parse("{header}1,1,1,F10\n1,1,1,F002\n1,1,1,F3\n1,1,1,F01\n")
+  expect phases.map(phase => phase.name).join(" ") == "F01 F002 F3 F10"
+}
+
 test "names that look different are different phases" {
   other = each("Cañón1", "Canon 1", "cañón 1", "Cañón 01", "Cañón ¹")
   expect parse("{header}1,1,1,Cañón 1\n1,1,1,{other}").size == 2
