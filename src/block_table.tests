@@ -55,6 +55,16 @@ test "leading zeros don't move a phase" {
   expect phases.map(phase => phase.name).join(" ") == "F01 F002 F3 F10"
 }
 
+type Width = Int where 1 <= it <= 5
+
+test "numbered phases are in the order of their numbers" (numbers: List<(u8, Width)>) {
+  prefix = each("", "Fase ")
+  rows = numbers.map(((number, width)) => "1,1,1,{prefix}{Int(number).zero_pad(width)}\n")
+  phases = parse("{header}{rows.join("")}1,1,1,{prefix}7")
+  found = phases.map(phase => phase.name.trim_prefix(prefix).to_int() else panic("it's numbered"))
+  expect found.is_sorted()
+}
+
 test "names that look different are different phases" {
   other = each("Cañón1", "Canon 1", "cañón 1", "Cañón 01", "Cañón ¹")
   expect parse("{header}1,1,1,Cañón 1\n1,1,1,{other}").size == 2
