@@ -169,7 +169,13 @@ fn is_printable(name: Str) -> Bool {
 fn name_order(name: Str) -> (List<(Size, List<u8>)>, Text) {
   var parts = List<(Size, List<u8>)>()
   for run in name.bytes.chunks_by(byte => byte.is_digit()) {
-    parts.push((if run[0].is_digit() { run.size } else { 0 }, copy run))
+    if run[0].is_digit() {
+      // Without its leading zeros, a longer number is a greater one.
+      digits = run[min(run.skip(0, "0"), run.size - 1)..]
+      parts.push((digits.size, copy digits))
+    } else {
+      parts.push((0, copy run))
+    }
   }
 
   (parts, name)
