@@ -35,6 +35,10 @@ test "a row of empty cells is skipped, however many it has" {
   expect parse("{header}1,2,1,A\n{empty}\n1,3,1,A")[0].blocks == [block(2, 1), block(3, 1)]
 }
 
+test "a sheet may begin with an empty row" {
+  expect refusal(";;;\r\nvolumen;densidad;ley;fase\r\n1;2;0,5;A\r\n") == "accepted"
+}
+
 test "columns that are ignored may share a heading" {
   expect parse("x,volume,density,grade,phase,x\n7,1,2,1,A,8")[0].blocks == [block(2, 1)]
   expect refusal("volume,density,grade,phase,grade\n1,2,1,A,2") == "1: two columns give the grade"
