@@ -122,8 +122,8 @@ table Dialect | separator: Str | mark: Str | ending: Str {
   tabs        | "\t"           | "."       | "\n"
 }
 
-// `turn` rotates the columns.
-data Style { dialect: Dialect, turn: u8 }
+// `turn` rotates the columns, and `top` comes before the headings.
+data Style { dialect: Dialect, turn: u8, top: [Filler; 2] }
 
 fn Style.line(self, cells: [Text]) -> Text {
   first = Int(@turn) % cells.size
@@ -139,11 +139,19 @@ fn Style.cells(self, row: Row) -> List<Text> {
   [@number(row.volume), @number(row.density), @number(row.level * 125), row.phase.name, note]
 }
 
+fn Style.empty_row(self, filler: Filler) -> Text {
+  match filler {
+    :blank_line => @dialect.ending
+    :empty_cells => @line(["", " ", "", "", ""])
+    :nothing | :long_note => ""
+  }
+}
+
 fn Style.table(self, rows: [Row]) -> Text {
-  var text = @line(["volume", "density", "grade", "phase", "note"])
+  var text = @top.map(filler => @empty_row(filler)).join("")
+  text.add(@line(["volume", "density", "grade", "phase", "note"]))
   for row in rows {
-    if row.before == :blank_line { text.add(@dialect.ending) }
-    if row.before == :empty_cells { text.add(@line(["", " ", "", "", ""])) }
+    text.add(@empty_row(row.before))
     text.add(@line(@cells(row)))
   }
 
