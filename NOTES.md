@@ -20,7 +20,7 @@
 ## Other rules
 - Numbers in the table are rounded to six decimal places, so 0.30000000000000004 and 0.3 are one grade. A block is weighed to the nearest gram.
 - An empty cell, or a code such as -99 for an unknown grade, stops the run. A row whose cells are all empty is skipped. A block of no volume or density is accepted, and weighs nothing.
-- The separator is whichever of a comma, a semicolon, a tab or a bar splits the first row into the four headings.
+- The separator is whichever of a comma, a semicolon, a tab or a bar splits the first row that isn't empty into the four headings.
 - Headings ignore case. Phase names don't, but in the table and in `--mill-for` they ignore what can't be seen: spaces around them, the kind and number of spaces between words, invisible characters, and whether an accent is saved apart from its letter. Phases are listed by name, with "Fase 2" or "Fase 002" before "Fase 10".
 - A chart needs a demand for every phase. `--mill-for` is refused if it names a phase that isn't in the table, or names one twice.
 - Every card shares one axis of cutoffs, which ends on a round tick, and goes past `--up-to` if a phase's mark needs it to. Each card has its own vertical scales.

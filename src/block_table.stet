@@ -35,7 +35,7 @@ fn parse_rows(text: Str) -> List<Phase> {
 
   // A named reader would refuse a short row of empty cells, or two ignored columns with one name.
   var rows = csv.reader(text, separator)
-  _ = rows.next()
+  _ = next_filled(edit rows)
   width = rows.row.size
   layout = Layout {
     volume: find_column(rows, :volume),
@@ -46,9 +46,7 @@ fn parse_rows(text: Str) -> List<Phase> {
   }
 
   var blocks_by_phase = Map<Text, List<Block>>(), total: Grams = 0
-  while rows.next() {
-    // A spreadsheet writes a row of empty cells for a blank line.
-    if rows.row.all(cell => cell.is_blank()) { continue }
+  while next_filled(edit rows) {
     if rows.row.size != width {
       fail problem(rows, "a row has a different number of cells than the header")
     }
@@ -71,6 +69,16 @@ fn parse_rows(text: Str) -> List<Phase> {
   phases
 }
 
+// Moves to the next row that has anything in it, or returns false if there's none. A spreadsheet
+// writes a row of empty cells for a blank line.
+fn next_filled(edit rows: csv.Reader) -> Bool {
+  while rows.next() {
+    if not rows.row.all(cell => cell.is_blank()) { return true }
+  }
+
+  false
+}
+
 const separators: List<csv.Separator> = [',', ';', '\t', '|']
 
 // The headings decide, since a guess can be misled by commas in a column that we ignore. If none
@@ -82,7 +90,7 @@ fn find_separator(text: Str) -> csv.Separator {
 
 fn splits_headings(text: Str, separator: csv.Separator) -> Bool {
   var rows = csv.reader(text, separator)
-  _ = rows.next() catch csv.ParseError(_) { return false }
+  _ = next_filled(edit rows) catch csv.ParseError(_) { return false }
   Column.all.all(column => rows.row.any(heading => column.is_named(heading)))
 }
 
