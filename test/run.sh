@@ -30,6 +30,11 @@ cmp in kept
 expect_exit 0 "$PROGRAM" sweep - -o kept < in
 expect_text kept 'F1,0.6,2500,2500,5000,1,25'
 
+# It's still safe once the shell has read a title off it.
+{ echo 'Block model'; cat in; } > titled
+{ read -r _; expect_exit 2 "$PROGRAM" sweep - -o titled; } < titled
+expect_text titled 'Block model'
+
 expect_exit 2 "$PROGRAM" sweep missing
 expect_text err 'no such file or folder'
 
