@@ -58,10 +58,18 @@ fn read_input(input: Path?, out: Path?) -> List<u8> {
       // Standard input was redirected from a file, which now has to be read in its place.
       if io.stat(target) is some(saved) and saved.is_same_file(file.stat()) { fail overwrite }
       return file.read_all()
+    } else if is_behind_stdin(target) {
+      fail overwrite
     }
   }
 
   io.reader_or_stdin(input).read_all()
+}
+
+// Finds a file that `io.open_stdin` doesn't, because it's partly read or is open for writing too.
+// A terminal may be both the input and the output.
+fn is_behind_stdin(path: Path) -> Bool {
+  io.stat(path)?.kind == :file and io.is_same_file("/dev/stdin", path)
 }
 
 fn demands_of(deposit: Deposit, settings: ChartOptions) -> List<Demand> {

@@ -33,6 +33,7 @@ for command in sweep 'chart --mill 1'; do
     cmp expected other
   done
 
+  cp original other
   cat table | "$PROGRAM" $command - -o other
   cmp expected other
 done
