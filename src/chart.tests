@@ -13,6 +13,12 @@ expect chart_of("1,2,1,A").count(`class="card"`) == 1
 expect chart_of("0,2,1,A").contains("No rock")
 expect not chart_of("1,2,1,<b>&").contains("<b>")
 
+test "phases with long names can be told apart" {
+  pit = "Rajo Chuquicamata Expansión Norte"
+  svg = chart_of("1,2,1,{pit} Fase 11\n1,2,1,{pit} Fase 12")
+  expect svg.contains("Fase 11</text>") and svg.contains("Fase 12</text>")
+}
+
 test "the axis of cutoffs can be set" {
   expect not chart_of("1,2,1,A").contains(">70</text>")
   expect chart_of("1,2,1,A", up_to: 65).contains(">70</text>")
