@@ -203,6 +203,11 @@ test "any mine's chart reads true" (mine: Mine, shares: [Share; 3], up_to: Grade
   _ = draw_and_check(phases, demands, up_to)
 }
 
+test "a card is headed with its phase's whole name" (length: u8) {
+  name = "{"Rajo ".repeat(Int(length) / 5)}{length}"
+  _ = draw_and_check([Phase { name, blocks: [block(2, 1)] }], [1])
+}
+
 test "each axis is read in its own unit" {
   (tonnes, ore_unit, copper_unit) =
     each((3, "t", "t"), (3_000, "kt", "t"), (3_000_000, "Mt", "kt"), (300_000_000, "Mt", "Mt"))

@@ -17,7 +17,9 @@ fn elements_of(svg: Str) -> List<Element> {
   for piece in svg.replace("'", "\"").split('<') {
     (inside, some(text)) = piece.cut('>') else continue
     if inside == "/g" { _ = groups.pop() }
-    if inside.starts_with("/") { continue }
+
+    // A card's heading is the text after its tooltip.
+    if inside.starts_with("/") and inside != "/title" { continue }
 
     (tag, rest) = inside.cut(' ')
     parts = (rest else "").split('"').list()
@@ -42,7 +44,7 @@ pub fn read_chart(svg: Str) -> Chart {
   for element in elements_of(svg) {
     if element.class() == "card" { cards.push(Card { name: "", elements: [] }) }
     if edit cards.last() is some(card) {
-      if element.tag == "title" { card.name = element.text }
+      if element.tag == "/title" { card.name = element.text }
       card.elements.push(element)
     } else if element.tag == "text" {
       legend[element.text] = element.group
