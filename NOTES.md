@@ -26,6 +26,6 @@
 - Every card shares one axis of cutoffs, which ends on a round tick, and goes past `--up-to` if a phase's mark needs it to. Each card has its own vertical scales.
 - The curves are drawn from a thousand cutoffs across the chart. Marked cutoffs and the figures above each plot come from every block.
 - The chart rounds average grades to three places. It rounds copper down, to whole tonnes, or to three places below 1,000 t. Where there's no ore there's no average, so its curve ends and its cell in the sweep is empty.
-- A mine with one phase gets no card for "All phases". A card's heading is cut at 36 characters, and has the whole name as its tooltip.
+- A mine with one phase gets no card for "All phases". A card's heading is the whole name, in smaller type if it's over 36 characters.
 - The sweep always has commas and decimal points. Each phase's rows end at the first cutoff that leaves no ore. A name that a spreadsheet would run as a formula gets a leading '.
 - `--out` is refused if it names the table, even one that's redirected to standard input. A table that comes through a pipe can't be traced to its file, so it isn't protected. A run that fails leaves that file as it was.

@@ -198,10 +198,19 @@ fn card(name: Str, lines: [Text], drawing: Html, place: Place) -> Html {
   """
     <g transform="translate({place.left} {place.top})">
     <rect class="card" width="{place.width}" height="{card_height}" rx="6"/>
-    <text class="name" x="18" y="29"><title>{name}</title>{unicode.truncate(name, 36)}</text>
+    {heading(name)}
     {lead}{drawing}</g>
 
     """
+}
+
+// This many of the widest letters fit across the narrowest card.
+const heading_columns = 36
+
+// A long name is made smaller and never cut, since its end may be all that tells it from another.
+fn heading(name: Str) -> Html {
+  scale = F64(heading_columns) / F64(max(unicode.display_width(name), heading_columns))
+  "<text class='name' transform='translate(18 29) scale({scale})'><title>{name}</title>{name}</text>"
 }
 
 fn describe_split(split: Split) -> Text {
