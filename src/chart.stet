@@ -36,9 +36,10 @@ pub fn draw(deposit: Deposit, demands: [Demand], up_to: Grade?) -> Text {
   claim if deposit.phases.size > 1 { whole_card called }
   claim before whole_card(whole, _, _) { whole == deposit.whole }
 
-  // Every plot has the same axis of cutoffs.
+  // Every plot has the same axis of cutoffs, and vertical axes that share their grid lines.
   claim before panel.draw(plotted, _) {
     plotted.cutoff_axis == shared_axis(deposit.phases, demands, up_to)
+      and plot.has_aligned_axes(plotted)
   }
 
   cutoff_axis = shared_axis(deposit.phases, demands, up_to)
@@ -135,6 +136,7 @@ fn Place.frame(self) -> Frame {
 fn whole_card(whole: Part, cutoff_axis: Axis, place: Place) -> Html {
   claim panel.draw called
   claim before panel.draw(plotted, _) { plot.draws(plotted, whole.curve) }
+  claim before card(name, _, _, _) { name == whole.name }
 
   drawing = panel.draw(Plot(whole.curve, cutoff_axis, [], 0), place.frame())
   card(whole.name, [describe_rock(whole)], drawing, place)
@@ -148,6 +150,13 @@ fn phase_card(phase: Part, demand: Demand, cutoff_axis: Axis, place: Place) -> H
   claim before panel.mark_demand(shown, _, tonnes) {
     tonnes == demand and demand * 1_000_000 <= plot.top(shown.ore_axis)
   }
+
+  claim before card(name, _, _, _) { name == phase.name }
+
+  // The marks are placed on the very axes that are drawn.
+  claim before panel.mark_demand(shown, frame, _) { last panel.draw(shown, frame) returned _ }
+  claim before panel.mark_cutoff(shown, frame, _, _) { last panel.draw(shown, frame) returned _ }
+  claim before panel.mark_shortfall(shown, frame, _, _) { last panel.draw(shown, frame) returned _ }
 
   // A phase is marked with its cutoff or with its shortfall, and never with both.
   claim panel.mark_cutoff called or panel.mark_shortfall called

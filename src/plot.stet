@@ -39,8 +39,7 @@ pub fn Plot.new(curve: Curve, cutoff_axis: Axis, marks: [Grade], least_ore: Gram
   claim draws(result, curve)
   claim every mark in marks { is_exact_at(result.points, curve, mark) }
   claim top(result.ore_axis) >= least_ore
-  claim result.ore_axis.intervals == result.grade_axis.intervals == result.copper_axis.intervals
-  claim every point in result.points { is_on_axes(point.split, result) }
+  claim has_aligned_axes(result)
 
   points = sample(curve, cutoffs_to_sample(curve, cutoff_axis, marks))
   var ore: Extent = least_ore, grade: Extent = 0, copper: Extent = 0
@@ -67,6 +66,12 @@ pub spec fn draws(plot: Plot, curve: Curve) -> Bool {
         if cutoff.units == end * part / 1000 { is_exact_at(plot.points, curve, cutoff) }
       }
     }
+}
+
+// The three vertical axes have the same number of ticks, and no point runs off them.
+pub spec fn has_aligned_axes(plot: Plot) -> Bool {
+  plot.ore_axis.intervals == plot.grade_axis.intervals == plot.copper_axis.intervals
+    and every point in plot.points { is_on_axes(point.split, plot) }
 }
 
 spec fn follows(points: [Point], curve: Curve) -> Bool {
