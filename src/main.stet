@@ -73,6 +73,8 @@ fn is_behind_stdin(path: Path) -> Bool {
 }
 
 fn demands_of(deposit: Deposit, settings: ChartOptions) -> List<Demand> {
+  spec phases = deposit.phases.map(phase => phase.name)
+  claim succeeds == mill.is_complete(phases, settings.usual_demand, settings.phase_demands)
   claim if succeeds { follows_options(result, deposit, settings) }
 
   names = deposit.phases.map(phase => phase.name)

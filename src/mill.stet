@@ -80,7 +80,7 @@ pub spec fn are_demands_of(
   }
 }
 
-spec fn is_complete(phases: [Text], usual: Demand?, by_phase: [PhaseDemand]) -> Bool {
+pub spec fn is_complete(phases: [Text], usual: Demand?, by_phase: [PhaseDemand]) -> Bool {
   names_each_once(phases, by_phase)
     and every phase in phases { usual is not none or is_named(phase, by_phase) }
 }
