@@ -4,7 +4,9 @@
 - **How much fills the mill?** The spec gives no figure, and no length for a phase. The user gives the tonnes that the mill needs over a whole phase. Each phase has to fill it from its own blocks, with no stockpile from another.
 - **Where are tonnes made whole?** Rounding each block would add up to a real error over a large model, so only sums are rounded, and downward, so that ore is never overstated. The cost is that the tonnes for all phases together can exceed the sum of the phases' tonnes, by less than a tonne for each phase.
 - **Is a block exactly at the cutoff ore?** Yes, since the cutoff is "the lowest grade worth sending to the mill".
-- **May a phase be named "All phases"?** It's accepted, and counted like any other. But then two cards, and two runs of the sweep's rows, have that name, and the whole mine's is the first.
+- **May a phase be named "All phases"?** It's accepted, and counted like any other. But then two cards, and two runs of the sweep's rows, have that name, and the whole mine's is the first. The alternative is to refuse such a table.
+- **Are "Fase 1" and "FASE 1" one phase?** They're two, and so are "Cañón" and "Canon". Each gets a card and is measured against the whole of `--mill`, so a slip in typing can show a shortfall that isn't there. The alternatives are to merge names that differ only in case, or to refuse them.
+- **Should the sweep follow a Chilean spreadsheet's ways?** It has commas, decimal points and no byte-order mark, even if the table had semicolons. A spreadsheet that's set for Chile has to be told so, or it may read 44.187 t as 44187 t and garble accents. The alternative is to write the sweep as the table was written.
 
 ## Rules that must always hold
 1. Ore and waste add up to the total, in whole tonnes, at every cutoff.
@@ -16,6 +18,7 @@
 7. No row of the table is silently dropped or misread. A bad one stops the run, and its line is named.
 8. "All phases" holds exactly the blocks of the phases, and each phase is measured against its own demand.
 9. Read off the axes' own labels and units, a chart's curves and marks give the true figures.
+10. Names that a reader can't tell apart are one phase, and every phase's card shows its whole name.
 
 ## Other rules
 - Numbers in the table are rounded to six decimal places, so 0.30000000000000004 and 0.3 are one grade. A block is weighed to the nearest gram.
@@ -25,7 +28,7 @@
 - A chart needs a demand for every phase. `--mill-for` is refused if it names a phase that isn't in the table, or names one twice.
 - Every card shares one axis of cutoffs, which ends on a round tick, and goes past `--up-to` if a phase's mark needs it to. Each card has its own vertical scales.
 - The curves are drawn from a thousand cutoffs across the chart. Marked cutoffs and the figures above each plot come from every block.
-- The chart rounds average grades to three places. It rounds copper down, to whole tonnes, or to three places below 1,000 t. Where there's no ore there's no average, so its curve ends and its cell in the sweep is empty.
+- The chart rounds average grades to three places, so one can read just below a cutoff that has more. It rounds copper down, to whole tonnes, or to three places below 1,000 t. Where there's no ore there's no average, so its curve ends and its cell in the sweep is empty. Less than a tonne of ore is listed as 0 t, but still has its average and its copper.
 - A mine with one phase gets no card for "All phases". A card's heading is the whole name, in smaller type if it's over 36 characters.
 - The sweep always has commas and decimal points. Each phase's rows end at the first cutoff that leaves no ore. A name that a spreadsheet would run as a formula gets a leading '.
 - `--out` is refused if it names the table, even one that's redirected to standard input. A table that comes through a pipe can't be traced to its file, so it isn't protected. A run that fails leaves that file as it was.

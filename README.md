@@ -10,7 +10,7 @@ Charts how much ore remains, and how rich it is, as a copper mine raises its cut
 
 **sweep** lists ore, waste and total tonnes, average grade and copper at each cutoff, as CSV.
 
-Both print unless they're given `-o FILE`, and read standard input if the table is `-`. The exit code is 1 for a bad table, 2 for a bad option or a file that can't be read, and 3 if the output can't be written.
+Both print unless they're given `-o FILE`, and read standard input if the table is `-`. The exit code is 1 for a bad table, 2 for a bad option or a file that can't be read, and 3 if the output can't be written. A closed pipe ends it quietly, with 141.
 
 ## The table
 It's a CSV file in UTF-8, with these columns in any order. Other columns are ignored. The example's blocks are made up.
@@ -20,7 +20,7 @@ It's a CSV file in UTF-8, with these columns in any order. Other columns are ign
 | volume | volumen | m³, from 0 to 1,000,000,000 |
 | density | densidad | t/m³, from 0 to 25 |
 | grade | ley | percent copper, from 0 to 100 |
-| phase | fase | a name |
+| phase | fase | a name, in which case and accents count |
 
 A table that's separated by semicolons takes decimal commas, as a Chilean spreadsheet writes it. Any other takes decimal points. Thousands separators are refused. The blocks may weigh up to 10¹² t in all. Ten million of them take a few seconds and about 1.2 GB.
 
@@ -39,14 +39,14 @@ The proofs start once the table has been read into phases of blocks, and stop wh
 - The cutoff that's found for a phase fills the mill, and no higher one does. If there's none, the shortfall is what the mill still lacks with every block sent to it.
 
 **What the drawing code is given**
-- Each phase gets one card, with its own curve, its own demand, and either its cutoff or its shortfall. If there are several phases, "All phases" gets a card with its own curve.
+- Each phase gets one card, with its own name, curve and demand, and either its cutoff or its shortfall. If there are several phases, "All phases" gets a card with its own curve.
 - Every card has the same axis of cutoffs, which reaches `--up-to` and every phase's mark.
 - A plot's points are on its curve, in order, and go to the end of that axis. They give the exact figures at 0, at each thousandth of the axis, and at the marked cutoff. Between those, a step may be drawn up to a thousandth of the axis early.
-- A plot's three vertical axes have the same number of ticks, and each reaches as high as its points. The axis of ore also reaches the mill's demand.
+- A plot's three vertical axes have the same number of ticks, and each reaches as high as its points. The axis of ore also reaches the mill's demand. The demand, the cutoff and the shortfall are marked on the same plot that's drawn.
 
 ## What's only tested
-- **Reading the table** and grouping its blocks by phase. Generated tables, with different separators and orders of columns, have to give back every row, or name the line of the bad one.
-- **The SVG.** Tests read the finished chart as a person does, taking each scale from its labels and its unit. They compare the curves, the marks and the stated figures with a plain model, on generated mines. They read positions and don't render the picture, so they wouldn't notice text that overlaps.
+- **Reading the table** and grouping its blocks by phase. Generated tables, with different separators and orders of columns, have to give back every row, or name the line of the bad one. Generated names that look the same have to give the same chart, and numbered phases have to come in order.
+- **The SVG.** Tests read the finished chart as a person does, taking each scale from its labels and its unit. They compare the headings, the curves, the marks and the stated figures with a plain model, on generated mines. They read positions and don't render the picture, so they wouldn't notice text that overlaps.
 - **The choice of axes:** that ticks are round, that little room is wasted, and where the chart ends by default.
 - **The sweep's CSV,** which has to equal the model's on generated mines.
 - **The command line and files:** reading the options, the exit codes, and that `--out` spares the table and is saved whole or not at all.
