@@ -18,7 +18,7 @@
 7. No row of the table is silently dropped or misread. A bad one stops the run, and its line is named.
 8. "All phases" holds exactly the blocks of the phases, and each phase is measured against its own demand.
 9. Read off the axes' own labels and units, a chart's curves and marks give the true figures.
-10. Names that a reader can't tell apart are one phase, and every phase's card shows its whole name.
+10. Names that differ only in the width of their spaces, invisible characters or how an accent is saved are one phase, and every phase's card shows its whole name.
 
 ## Other rules
 - Numbers in the table are rounded to six decimal places, so 0.30000000000000004 and 0.3 are one grade. A block is weighed to the nearest gram.

@@ -45,7 +45,7 @@ The proofs start once the table has been read into phases of blocks, and stop wh
 - A plot's three vertical axes have the same number of ticks, and each reaches as high as its points. The axis of ore also reaches the mill's demand. The demand, the cutoff and the shortfall are marked on the same plot that's drawn.
 
 ## What's only tested
-- **Reading the table** and grouping its blocks by phase. Generated tables, with different separators and orders of columns, have to give back every row, or name the line of the bad one. Generated names that look the same have to give the same chart, and numbered phases have to come in order.
+- **Reading the table** and grouping its blocks by phase. Generated tables, with different separators and orders of columns, have to give back every row, or name the line of the bad one. A generated name has to give the same chart however its spaces and accents are saved, and numbered phases have to come in order.
 - **The SVG.** Tests read the finished chart as a person does, taking each scale from its labels and its unit. They compare the headings, the curves, the marks and the stated figures with a plain model, on generated mines. They read positions and don't render the picture, so they wouldn't notice text that overlaps.
 - **The choice of axes:** that ticks are round, that little room is wasted, and where the chart ends by default.
 - **The sweep's CSV,** which has to equal the model's on generated mines.

@@ -1,7 +1,7 @@
 // When two names are the same phase.
 import unicode
 
-// Returns one spelling for all the names that a reader can't tell apart. It has no invisible
+// Returns one spelling for the different ways that a file can hold a name. It has no invisible
 // characters, one plain space between words, and its accents joined to their letters.
 pub fn tidy(name: Str) -> Text {
   var visible = ""
