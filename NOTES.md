@@ -1,9 +1,6 @@
 # Notes
 
 ## Open questions about the spec
-- **How much fills the mill?** The spec gives no figure, and no length for a phase. The user gives the tonnes that the mill needs over a whole phase. Each phase has to fill it from its own blocks, with no stockpile from another.
-- **Where are tonnes made whole?** Rounding each block would add up to a real error over a large model, so only sums are rounded, and downward, so that ore is never overstated. The cost is that the tonnes for all phases together can exceed the sum of the phases' tonnes, by less than a tonne for each phase.
-- **Is a block exactly at the cutoff ore?** Yes, since the cutoff is "the lowest grade worth sending to the mill".
 - **May a phase be named "All phases"?** It's accepted, and counted like any other. But then two cards, and two runs of the sweep's rows, have that name, and the whole mine's is the first. The alternative is to refuse such a table.
 - **Are "Fase 1" and "FASE 1" one phase?** They're two, and so are "Cañón" and "Canon". Each gets a card and is measured against the whole of `--mill`, so a slip in typing can show a shortfall that isn't there. The alternatives are to merge names that differ only in case, or to refuse them.
 - **Should the sweep follow a Chilean spreadsheet's ways?** It has commas, decimal points and no byte-order mark, even if the table had semicolons. A spreadsheet that's set for Chile has to be told so, or it may read 44.187 t as 44187 t and garble accents. The alternative is to write the sweep as the table was written.
@@ -21,6 +18,9 @@
 10. Names that differ only in the width of their spaces, invisible characters or how an accent is saved are one phase, and every phase's card shows its whole name.
 
 ## Other rules
+- The mill's demand is the tonnes that it needs over a whole phase. Each phase has to fill it from its own blocks, with no stockpile from another.
+- Only sums are rounded to whole tonnes, and downward, so that ore is never overstated. So the tonnes for all phases together can exceed the sum of the phases' tonnes, by less than a tonne for each phase.
+- A block that's exactly at the cutoff is ore.
 - Numbers in the table are rounded to six decimal places, so 0.30000000000000004 and 0.3 are one grade. A block is weighed to the nearest gram.
 - An empty cell, or a code such as -99 for an unknown grade, stops the run. A row whose cells are all empty is skipped. A block of no volume or density is accepted, and weighs nothing.
 - The separator is whichever of a comma, a semicolon, a tab or a bar splits the first row that isn't empty into the four headings.
