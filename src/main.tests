@@ -157,6 +157,58 @@ test "names that look the same give the same chart" (first: Written, others: Lis
   })
 }
 
+test "a name typed in capitals is refused, and not charted as short" with scenarios {
+  table = """
+    volume,density,grade,phase
+    100,2.5,0.8,Fase 1
+    100,2.5,0.5,Fase 1
+    40,2.5,0.6,FASE 1
+    """
+  command = each("chart - --mill 400", "sweep -")
+  with_tool(() => {
+    expect run_command(command, input: table)
+      == refused(1, `line 4: the phases "Fase 1" and "FASE 1" differ only in case`)
+  })
+}
+
+test "an accented capital is refused at the line where it first appears" with scenarios {
+  table = """
+    volumen;densidad;ley;fase
+    100;2,5;0,8;Cañón Sur
+    100;2,5;0,7;Norte
+    40;2,5;0,6;CAÑÓN  SUR
+    40;2,5;0,5;CAÑÓN SUR
+    """
+  with_tool(() => {
+    expect run_command("sweep -", input: table)
+      == refused(1, `line 4: the phases "Cañón Sur" and "CAÑÓN SUR" differ only in case`)
+  })
+}
+
+test "names that differ in an accent are two phases" with scenarios {
+  table = "volume,density,grade,phase\n100,2.5,0.8,Cañón\n40,2.5,0.6,Canon\n"
+  stdout = """
+    phase,cutoff_pct,ore_t,waste_t,total_t,average_grade_pct,copper_t
+    All phases,0,350,0,350,0.742857,2.6
+    All phases,1,0,350,350,,0
+    Canon,0,100,0,100,0.6,0.6
+    Canon,1,0,100,100,,0
+    Cañón,0,250,0,250,0.8,2
+    Cañón,1,0,250,250,,0
+
+    """
+  with_tool(() => {
+    expect run_command("sweep - --step 1", input: table) == CommandResult { stdout }
+  })
+}
+
+test "--mill-for needs the table's own case" with scenarios {
+  with_tool(() => {
+    expect run_command("chart in --mill 1 --mill-for f2=1")
+      == refused(2, `--mill-for names "f2", which isn't a phase in the table`)
+  })
+}
+
 test "the options reach the picture" with scenarios {
   with_tool(() => {
     svg = run_command("chart in --mill-for F2=300 --mill 4000 --up-to 7").stdout
