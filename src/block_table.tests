@@ -70,8 +70,50 @@ test "numbered phases are in the order of their numbers" (numbers: List<(u8, Wid
 }
 
 test "names that look different are different phases" {
-  other = each("Cañón1", "Canon 1", "cañón 1", "Cañón 01", "Cañón ¹")
+  other = each("Cañón1", "Canon 1", "Cañón 01", "Cañón ¹")
   expect parse("{header}1,1,1,Cañón 1\n1,1,1,{other}").size == 2
+}
+
+// Different names, each in small letters and in capitals.
+table Name | small: Str  | capital: Str {
+  numbered | "fase 1"    | "FASE 1"
+  plain    | "canon sur" | "CANON SUR"
+  accented | "cañón sur" | "CAÑÓN SUR"
+  greek    | "νότος"     | "ΝΌΤΟΣ"
+}
+
+// How a name is typed: which of its letters are capitals, and how the file holds it.
+data Typing { capitals: List<Position>, is_untidy: Bool }
+type Position = Int where 0 <= it <= 9
+
+fn Typing.seen(self, small: Str, capital: Str) -> Text {
+  var name = ""
+  for at, letter in small.char_list() {
+    name.push_char(if @capitals.has(at) { capital.char_list()[at] } else { letter })
+  }
+
+  name
+}
+
+fn Typing.row(self, name: Str) -> Text {
+  if not @is_untidy { return "1,1,1,{name}\n" }
+  "1,1,1, \u{200b}{unicode.nfd(name).replace(" ", " \u{a0}")} \n"
+}
+
+test "a table is refused just when, and where, a name changes case" (rows: List<(Name, Typing)>) {
+  var text = "{header}1,1,1,other\n", spellings = Map<Name, Text>()
+  for at, (name, typing) in rows {
+    seen = typing.seen(name.small, name.capital)
+    text.add(typing.row(seen))
+    first = spellings.get_or_insert(name, seen)
+    if seen != first {
+      expect refusal(text + typing.row(seen))
+        == "{at + 3}: the phases \"{first}\" and \"{seen}\" differ only in case"
+      return
+    }
+
+    expect parse(text).size == spellings.size + 1
+  }
 }
 
 test "a bad cell is refused with its line" {

@@ -1,4 +1,5 @@
 // The curves of a whole mine.
+import unicode
 import ./block_table { Phase }
 import ./curve { Curve }
 import ./rock { Block, Grade, ore_grams }
@@ -8,6 +9,9 @@ pub data Part { name: Text, curve: Curve }
 pub type Deposit { pub readonly whole: Part, pub readonly phases: List<Part> }
   // "All phases" has every block of every phase, once, and no others.
   claim is_permutation(@whole.curve.blocks, blocks_of(@phases))
+
+  // No two phases have names that differ only in case.
+  claim @phases.all_distinct(phase => unicode.name_key(phase.name))
 
 pub fn Deposit.parse(text: Str) -> Deposit {
   claim if succeeds {
