@@ -2,7 +2,6 @@
 
 ## Open questions about the spec
 - **May a phase be named "All phases"?** It's accepted, and counted like any other. But then two cards, and two runs of the sweep's rows, have that name, and the whole mine's is the first. The alternative is to refuse such a table.
-- **Are "Fase 1" and "FASE 1" one phase?** They're two, and so are "Cañón" and "Canon". Each gets a card and is measured against the whole of `--mill`, so a slip in typing can show a shortfall that isn't there. The alternatives are to merge names that differ only in case, or to refuse them.
 - **Should the sweep follow a Chilean spreadsheet's ways?** It has commas, decimal points and no byte-order mark, even if the table had semicolons. A spreadsheet that's set for Chile has to be told so, or it may read 44.187 t as 44187 t and garble accents. The alternative is to write the sweep as the table was written.
 
 ## Rules that must always hold
@@ -16,6 +15,7 @@
 8. "All phases" holds exactly the blocks of the phases, and each phase is measured against its own demand.
 9. Read off the axes' own labels and units, a chart's curves and marks give the true figures.
 10. Names that differ only in the width of their spaces, invisible characters or how an accent is saved are one phase, and every phase's card shows its whole name.
+11. No two phases in a chart or a sweep have names that differ only in case.
 
 ## Other rules
 - The mill's demand is the tonnes that it needs over a whole phase. Each phase has to fill it from its own blocks, with no stockpile from another.
@@ -24,7 +24,7 @@
 - Numbers in the table are rounded to six decimal places, so 0.30000000000000004 and 0.3 are one grade. A block is weighed to the nearest gram.
 - An empty cell, or a code such as -99 for an unknown grade, stops the run. A row whose cells are all empty is skipped. A block of no volume or density is accepted, and weighs nothing.
 - The separator is whichever of a comma, a semicolon, a tab or a bar splits the first row that isn't empty into the four headings.
-- Headings ignore case. Phase names don't, but in the table and in `--mill-for` they ignore what can't be seen: spaces around them, the kind and number of spaces between words, invisible characters, and whether an accent is saved apart from its letter. Phases are listed by name, with "Fase 2" or "Fase 002" before "Fase 10".
+- Headings ignore case. Phase names, in the table and in `--mill-for`, ignore what can't be seen: spaces around them, the kind and number of spaces between words, invisible characters, and whether an accent is saved apart from its letter. Phases are listed by name, with "Fase 2" or "Fase 002" before "Fase 10".
 - A chart needs a demand for every phase. `--mill-for` is refused if it names a phase that isn't in the table, or names one twice.
 - Every card shares one axis of cutoffs, which ends on a round tick, and goes past `--up-to` if a phase's mark needs it to. Each card has its own vertical scales.
 - The curves are drawn from a thousand cutoffs across the chart. Marked cutoffs and the figures above each plot come from every block.

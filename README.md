@@ -20,7 +20,9 @@ It's a CSV file in UTF-8, with these columns in any order. Other columns are ign
 | volume | volumen | m³, from 0 to 1,000,000,000 |
 | density | densidad | t/m³, from 0 to 25 |
 | grade | ley | percent copper, from 0 to 100 |
-| phase | fase | a name, in which case and accents count |
+| phase | fase | a name |
+
+A table in which two names differ only in case, such as "Fase 1" and "FASE 1", is refused, with both spellings and the line where the second first appears. Names that differ in an accent, such as "Cañón" and "Canon", are two phases. `--mill-for` needs the table's own case.
 
 A table that's separated by semicolons takes decimal commas, as a Chilean spreadsheet writes it. Any other takes decimal points. Thousands separators are refused. The blocks may weigh up to 10¹² t in all. Ten million of them take a few seconds and about 1.2 GB.
 

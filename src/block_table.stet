@@ -25,12 +25,20 @@ data Layout { volume: Size, density: Size, grade: Size, phase: Size, has_decimal
 
 // Returns the phases in the order of their names. Together they weigh at most `rock.max_grams`.
 pub fn parse(text: Str) -> List<Phase> fails BadTable {
+  claim if succeeds { has_clear_names(result) }
+
   parse_rows(text) catch csv.ParseError(e) {
     fail BadTable { line: e.line, reason: "{e.kind.message()}" }
   }
 }
 
+pub spec fn has_clear_names(phases: [Phase]) -> Bool {
+  phases.all_distinct(phase => unicode.name_key(phase.name))
+}
+
 fn parse_rows(text: Str) -> List<Phase> {
+  claim if succeeds { has_clear_names(result) }
+
   separator = find_separator(text)
 
   // A named reader would refuse a short row of empty cells, or two ignored columns with one name.
@@ -46,7 +54,12 @@ fn parse_rows(text: Str) -> List<Phase> {
   }
 
   var blocks_by_phase = Map<Text, List<Block>>(), total: Grams = 0
+  var names_by_key = Map<Text, Text>()
   while next_filled(edit rows) {
+    invariant every known, _ in blocks_by_phase {
+      names_by_key.get(unicode.name_key(known)) == known
+    }
+
     if rows.row.size != width {
       fail problem(rows, "a row has a different number of cells than the header")
     }
@@ -59,7 +72,9 @@ fn parse_rows(text: Str) -> List<Phase> {
     if edit blocks_by_phase.get(rows.row[layout.phase]) is some(blocks) {
       blocks.push(block)
     } else {
-      blocks_by_phase.get_or_insert(layout.phase_name(rows), []).push(block)
+      name = layout.phase_name(rows)
+      if not blocks_by_phase.has(name) { add_name(edit names_by_key, name, rows) }
+      blocks_by_phase.get_or_insert(name, []).push(block)
     }
   }
 
@@ -67,6 +82,17 @@ fn parse_rows(text: Str) -> List<Phase> {
   var phases = blocks_by_phase.map((name, blocks) => Phase { name, blocks })
   phases.sort_by(phase => name_order(phase.name))
   phases
+}
+
+// Records the name of a new phase. One that differs from another only in case is refused, since we
+// can't tell which spelling was meant.
+fn add_name(edit names_by_key: Map<Text, Text>, name: Str, rows: csv.Reader) {
+  key = unicode.name_key(name)
+  if names_by_key.get(key) is some(earlier) {
+    fail problem(rows, "the phases \"{earlier}\" and \"{name}\" differ only in case")
+  }
+
+  names_by_key[key] = name
 }
 
 // Moves to the next row that has anything in it, or returns false if there's none. A spreadsheet

@@ -22,6 +22,7 @@ pub fn Deposit.parse(text: Str) -> Deposit {
 }
 
 fn Deposit.new(phases: [Phase]) -> Deposit {
+  proved require block_table.has_clear_names(phases)
   claim has_phases(result, phases)
 
   whole = Part { name: "All phases", curve: Curve(phases.flat_map(phase => phase.blocks)) }
