@@ -209,6 +209,19 @@ test "--mill-for needs the table's own case" with scenarios {
   })
 }
 
+test "a phase can't pass for the whole mine, even if it's the only one" with scenarios {
+  header = "volume,density,grade,phase\n"
+  reason = `but "All phases" is the name of the whole mine`
+  with_tool(() => {
+    expect run_command(
+      "sweep - --step 1",
+      input: "{header}100,2.5,0.8,Fase 1\n40,2.5,0.6,All phases\n",
+    ) == refused(1, "line 3: the phase is \"All phases\", {reason}")
+    expect run_command("chart - --mill 100", input: "{header}100,2.5,0.8, ALL  Phases \n")
+      == refused(1, "line 2: the phase is \"ALL Phases\", {reason}")
+  })
+}
+
 test "the options reach the picture" with scenarios {
   with_tool(() => {
     svg = run_command("chart in --mill-for F2=300 --mill 4000 --up-to 7").stdout
