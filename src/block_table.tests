@@ -116,6 +116,18 @@ test "a table is refused just when, and where, a name changes case" (rows: List<
   }
 }
 
+test "the whole mine's name is a bad row, however it's typed" (above: List<Name>, typing: Typing) {
+  rows = above.map(name => typing.row(name.small)).join("")
+  seen = typing.seen("all phases", "ALL PHASES")
+  expect refusal("{header}{rows}{typing.row(seen)}{rows}")
+    .starts_with("{above.size + 2}: the phase is \"{seen}\", but ")
+}
+
+test "a name may be close to the whole mine's" {
+  name = each("All phases 2", "Not all phases", "All phase", "Allphases", "Áll phases")
+  expect refusal("{header}1,1,1,{name}") == "accepted"
+}
+
 test "a bad cell is refused with its line" {
   grade = each("-99", "100.1", "", "nan", "1e400", "1e30", "0.5%")
   expect refusal("{header}1,1,1,A\n1,1,{grade},A")

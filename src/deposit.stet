@@ -13,6 +13,10 @@ pub type Deposit { pub readonly whole: Part, pub readonly phases: List<Part> }
   // No two phases have names that differ only in case.
   claim @phases.all_distinct(phase => unicode.name_key(phase.name))
 
+  // Only the whole mine is called "All phases", in any case.
+  claim @whole.name == "All phases"
+  claim every phase in @phases { unicode.name_key(phase.name) != unicode.name_key(@whole.name) }
+
 pub fn Deposit.parse(text: Str) -> Deposit {
   claim if succeeds {
     last block_table.parse(read) returned phases and read == text and has_phases(result, phases)
