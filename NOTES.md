@@ -1,7 +1,7 @@
 # Notes
 
 ## Open questions about the spec
-- **May a phase be named "All phases"?** It's accepted, and counted like any other. But then two cards, and two runs of the sweep's rows, have that name, and the whole mine's is the first. The alternative is to refuse such a table.
+- **Is "Allphases" the name "All phases" in another spacing?** It's taken to be a different name, and accepted, just as "Fase1" and "Fase 1" are two phases. A space may be of any kind or width, but whether there is one counts.
 - **Should the sweep follow a Chilean spreadsheet's ways?** It has commas, decimal points and no byte-order mark, even if the table had semicolons. A spreadsheet that's set for Chile has to be told so, or it may read 44.187 t as 44187 t and garble accents. The alternative is to write the sweep as the table was written.
 
 ## Rules that must always hold
@@ -15,7 +15,7 @@
 8. "All phases" holds exactly the blocks of the phases, and each phase is measured against its own demand.
 9. Read off the axes' own labels and units, a chart's curves and marks give the true figures.
 10. Names that differ only in the width of their spaces, invisible characters or how an accent is saved are one phase, and every phase's card shows its whole name.
-11. No two phases in a chart or a sweep have names that differ only in case.
+11. No two phases in a chart or a sweep have names that differ only in case, and only the whole mine is called "All phases".
 
 ## Other rules
 - The mill's demand is the tonnes that it needs over a whole phase. Each phase has to fill it from its own blocks, with no stockpile from another.

@@ -20,7 +20,7 @@ It's a CSV file in UTF-8, with these columns in any order. Other columns are ign
 | volume | volumen | m³, from 0 to 1,000,000,000 |
 | density | densidad | t/m³, from 0 to 25 |
 | grade | ley | percent copper, from 0 to 100 |
-| phase | fase | a name |
+| phase | fase | a name, but not "All phases" in any case, which is the whole mine's |
 
 A table in which two names differ only in case, such as "Fase 1" and "FASE 1", is refused, with both spellings and the line where the second first appears. Names that differ in an accent, such as "Cañón" and "Canon", are two phases. `--mill-for` needs the table's own case.
 

@@ -1,7 +1,7 @@
 // Reads the production office's table of blocks, as CSV.
 import csv
 import unicode
-import ./phase_name
+import ./phase_name { whole_mine }
 import ./rock { Block, Grade, Grams, Measure }
 
 pub data Phase { name: Text, blocks: List<Block> }
@@ -32,8 +32,10 @@ pub fn parse(text: Str) -> List<Phase> fails BadTable {
   }
 }
 
+// No name can be taken for another, or for the whole mine's.
 pub spec fn has_clear_names(phases: [Phase]) -> Bool {
   phases.all_distinct(phase => unicode.name_key(phase.name))
+    and every phase in phases { unicode.name_key(phase.name) != unicode.name_key(whole_mine) }
 }
 
 fn parse_rows(text: Str) -> List<Phase> {
@@ -56,6 +58,7 @@ fn parse_rows(text: Str) -> List<Phase> {
   var blocks_by_phase = Map<Text, List<Block>>(), total: Grams = 0
   var names_by_key = Map<Text, Text>()
   while next_filled(edit rows) {
+    invariant not names_by_key.has(unicode.name_key(whole_mine))
     invariant every known, _ in blocks_by_phase {
       names_by_key.get(unicode.name_key(known)) == known
     }
@@ -80,6 +83,7 @@ fn parse_rows(text: Str) -> List<Phase> {
 
   if blocks_by_phase.is_empty() { fail problem(rows, "the table has no blocks") }
   var phases = blocks_by_phase.map((name, blocks) => Phase { name, blocks })
+  prove has_clear_names(phases)  // Sorting keeps this true.
   phases.sort_by(phase => name_order(phase.name))
   phases
 }
@@ -88,6 +92,11 @@ fn parse_rows(text: Str) -> List<Phase> {
 // can't tell which spelling was meant.
 fn add_name(edit names_by_key: Map<Text, Text>, name: Str, rows: csv.Reader) {
   key = unicode.name_key(name)
+  if key == unicode.name_key(whole_mine) {
+    rule = "\"{whole_mine}\" is the name of the whole mine"
+    fail problem(rows, "the phase is \"{name}\", but {rule}")
+  }
+
   if names_by_key.get(key) is some(earlier) {
     fail problem(rows, "the phases \"{earlier}\" and \"{name}\" differ only in case")
   }

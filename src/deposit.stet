@@ -2,6 +2,7 @@
 import unicode
 import ./block_table { Phase }
 import ./curve { Curve }
+import ./phase_name
 import ./rock { Block, Grade, ore_grams }
 
 pub data Part { name: Text, curve: Curve }
@@ -15,7 +16,9 @@ pub type Deposit { pub readonly whole: Part, pub readonly phases: List<Part> }
 
   // Only the whole mine is called "All phases", in any case.
   claim @whole.name == "All phases"
-  claim every phase in @phases { unicode.name_key(phase.name) != unicode.name_key(@whole.name) }
+  claim every phase in @phases {
+    unicode.name_key(phase.name) != unicode.name_key(@whole.name)
+  }
 
 pub fn Deposit.parse(text: Str) -> Deposit {
   claim if succeeds {
@@ -29,7 +32,7 @@ fn Deposit.new(phases: [Phase]) -> Deposit {
   proved require block_table.has_clear_names(phases)
   claim has_phases(result, phases)
 
-  whole = Part { name: "All phases", curve: Curve(phases.flat_map(phase => phase.blocks)) }
+  whole = Part { name: phase_name.whole_mine, curve: Curve(phases.flat_map(phase => phase.blocks)) }
   parts = phases.map(phase => Part { name: phase.name, curve: Curve(phase.blocks) })
   proof same_blocks(parts, phases)
   Deposit { whole, phases: parts }
