@@ -1,6 +1,9 @@
 // These tests run the real main on a simulated machine.
+import csv
 import shlex
-import server/scenarios { CommandResult, check_all_or_nothing, read_file, run_command, write_file }
+import server/scenarios {
+  CommandResult, check_all_or_nothing, read_file, read_file_bytes, run_command, write_file,
+}
 import ./block_table { Phase }
 import ./picture
 import ./samples { block }
@@ -42,6 +45,55 @@ test "the sweep is printed or saved" with scenarios {
     expect run_command("sweep in --step 0.5") == CommandResult { stdout: swept }
     expect run_command("sweep - --step 0.5 -o old", input: blocks) == CommandResult {}
     expect read_file("old") == swept
+  })
+}
+
+test "a table with semicolons gets semicolons and decimal commas" with scenarios {
+  table = "volumen;densidad;ley;fase\n1550;2,5;1,14;Cañón\n1;2,4;0,5;Cañón\n"
+  with_tool(() => {
+    rows = csv.rows(run_command("sweep -", input: table).stdout, ';')
+    expected: List<Text> = ["Cañón", "0", "3877", "0", "3877", "1,139603", "44,187"]
+    expect rows.first_where(row => row[0].starts_with("Cañón")) == expected
+  })
+}
+
+const marked_semicolons = """
+  \u{feff}phase;cutoff_pct;ore_t;waste_t;total_t;average_grade_pct;copper_t
+  All phases;0;10000;0;10000;2;200
+  All phases;2;5000;5000;10000;3;150
+  All phases;4;0;10000;10000;;0
+  Cañón;0;10000;0;10000;2;200
+  Cañón;2;5000;5000;10000;3;150
+  Cañón;4;0;10000;10000;;0
+
+  """
+
+const marked_commas = """
+  \u{feff}phase,cutoff_pct,ore_t,waste_t,total_t,average_grade_pct,copper_t
+  All phases,0,5200,0,5200,0.85,44.2
+  All phases,0.5,5200,0,5200,0.85,44.2
+  All phases,1,0,5200,5200,,0
+  Ñandú,0,5200,0,5200,0.85,44.2
+  Ñandú,0.5,5200,0,5200,0.85,44.2
+  Ñandú,1,0,5200,5200,,0
+
+  """
+
+test "a table's byte-order mark begins its sweep, printed or saved" with scenarios {
+  (table, step, stdout) = each(
+    (
+      "\u{feff}volumen;densidad;ley;fase\r\n2000;2,5;3;Cañón\r\n2000;2,5;1;Cañón\r\n",
+      "2",
+      marked_semicolons,
+    ),
+    ("\u{feff}volume\tdensity\tgrade\tphase\n2000\t2.6\t0.85\tÑandú\n", "0.5", marked_commas),
+  )
+  source = each("marked", "-")
+  with_tool(() => {
+    write_file("marked", table)
+    expect run_command("sweep {source} --step {step}", input: table) == CommandResult { stdout }
+    expect run_command("sweep {source} --step {step} -o old", input: table) == CommandResult {}
+    expect read_file_bytes("old") == copy stdout.bytes
   })
 }
 
