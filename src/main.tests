@@ -5,6 +5,7 @@ import server/scenarios {
   CommandResult, check_all_or_nothing, read_file, read_file_bytes, run_command, write_file,
 }
 import ./block_table { Phase }
+import ./model { Mine }
 import ./picture
 import ./samples { block }
 
@@ -137,6 +138,8 @@ table Piece | text: Str {
   equals    | "="
   minus     | "-"
   comma     | ","
+  point     | "."
+  semicolon | ";"
   quote     | "\""
   bracket   | "<"
 }
@@ -156,6 +159,36 @@ test "--mill-for can name any phase that a table can" (first: Piece, others: Lis
     )
     expect result.stderr == ""
     expect result.stdout.count(">Shortfall 3 t<") == 1 and result.stdout.count(">Cutoff 1%<") == 1
+  })
+}
+
+test "any sweep has the model's cells, written as its table was" (
+  mine: Mine,
+  pieces: List<Piece>,
+  has_mark: Bool,
+) with scenarios {
+  prefix = pieces.map(piece => piece.text).join("")
+  phases = mine.phases().map(phase => Phase { ..phase, name: prefix + phase.name })
+  mark = if has_mark { "\u{feff}" } else { "" }
+  with_tool(() => {
+    var name_columns = Set<List<Text>>()
+    for separator in [",", ";", "\t", "|"] {
+      table = "{mark}{model.table_of(phases, separator)}"
+      output = run_command("sweep - --step 0.25", input: table).stdout
+      expect output.starts_with("{mark}phase") and not output.has('\r')
+
+      var rows = csv.rows(output, if separator == ";" { ';' } else { ',' })
+      name_columns.add(rows.map(row => row[0]))
+      for edit row in rows {
+        expect row[0][0] is not '=' | '-'
+        row[0] = csv.unescape_formula(row[0])
+      }
+
+      expect rows == model.sweep_of(phases, 250_000, separator)
+    }
+
+    // Even the marks that stop a formula are the same for every separator.
+    expect name_columns.size == 1
   })
 }
 

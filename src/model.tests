@@ -67,13 +67,47 @@ fn Mine.block(self, row: Row) -> Block {
   Block { grams: Int(row.weight) * @bulk.grams, grade: Measure.units(row.level * 123_457) }
 }
 
-pub fn table_of(phases: [Phase]) -> Text {
-  var text = "volume,density,grade,phase\n"
+fn decimal(millionths: Int, separator: Str) -> Text {
+  digits = "{millionths / 1_000_000}.{(millionths % 1_000_000).zero_pad(6)}"
+  digits.without_trailing_zeros().replace(".", if separator == ";" { "," } else { "." })
+}
+
+pub fn table_of(phases: [Phase], separator: Str = ",") -> Text {
+  var text = "volume,density,grade,phase\n".replace(",", separator)
   for phase in phases {
+    name = "\"{phase.name.replace("\"", "\"\"")}\""
     for block in phase.blocks {
-      text.add("{Measure.units(block.grams)},1,{block.grade},{phase.name}\n")
+      cells = [decimal(block.grams, separator), "1", decimal(block.grade.units, separator), name]
+      text.add("{cells.join(separator)}\n")
     }
   }
 
   text
+}
+
+// The cells of the sweep of a table that has this separator.
+pub fn sweep_of(phases: [Phase], step: Int, separator: Str = ",") -> List<List<Text>> {
+  var rows: List<List<Text>> = [
+    ["phase", "cutoff_pct", "ore_t", "waste_t", "total_t", "average_grade_pct", "copper_t"],
+  ]
+  var parts = copy phases
+  parts.insert(0, all_phases(phases))
+  for part in parts {
+    total = part.blocks.sum(block => block.grams) / 1_000_000
+    for cutoff in 0..100_000_000 by step {
+      figures = figures_at(part.blocks, cutoff)
+      rows.push([
+        part.name,
+        decimal(cutoff, separator),
+        "{figures.ore}",
+        "{figures.waste}",
+        "{total}",
+        figures.average_grade.map(grade => decimal(grade, separator)) else "",
+        decimal(figures.copper, separator),
+      ])
+      if figures.average_grade is none { break }
+    }
+  }
+
+  rows
 }
