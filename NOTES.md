@@ -2,7 +2,6 @@
 
 ## Open questions about the spec
 - **Is "Allphases" the name "All phases" in another spacing?** It's taken to be a different name, and accepted, just as "Fase1" and "Fase 1" are two phases. A space may be of any kind or width, but whether there is one counts.
-- **Should the sweep follow a Chilean spreadsheet's ways?** It has commas, decimal points and no byte-order mark, even if the table had semicolons. A spreadsheet that's set for Chile has to be told so, or it may read 44.187 t as 44187 t and garble accents. The alternative is to write the sweep as the table was written.
 
 ## Rules that must always hold
 1. Ore and waste add up to the total, in whole tonnes, at every cutoff.
@@ -16,6 +15,7 @@
 9. Read off the axes' own labels and units, a chart's curves and marks give the true figures.
 10. Names that differ only in the width of their spaces, invisible characters or how an accent is saved are one phase, and every phase's card shows its whole name.
 11. No two phases in a chart or a sweep have names that differ only in case, and only the whole mine is called "All phases".
+12. The same blocks give the same names and figures in the sweep, however the table is separated.
 
 ## Other rules
 - The mill's demand is the tonnes that it needs over a whole phase. Each phase has to fill it from its own blocks, with no stockpile from another.
@@ -30,5 +30,5 @@
 - The curves are drawn from a thousand cutoffs across the chart. Marked cutoffs and the figures above each plot come from every block.
 - The chart rounds average grades to three places, so one can read just below a cutoff that has more. It rounds copper down, to whole tonnes, or to three places below 1,000 t. Where there's no ore there's no average, so its curve ends and its cell in the sweep is empty. Less than a tonne of ore is listed as 0 t, but still has its average and its copper.
 - A mine with one phase gets no card for "All phases". A card's heading is the whole name, in smaller type if it's over 36 characters.
-- The sweep always has commas and decimal points. Each phase's rows end at the first cutoff that leaves no ore. A name that a spreadsheet would run as a formula gets a leading '.
+- The sweep's lines end in LF, whatever the table's do, and any cell may be in quotes. Each phase's rows end at the first cutoff that leaves no ore. A name gets a ' before anything that a spreadsheet could run as a formula, at its start or after a comma or a semicolon.
 - `--out` is refused if it names the table, even one that's redirected to standard input. A table that comes through a pipe can't be traced to its file, so it isn't protected. A run that fails leaves that file as it was.

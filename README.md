@@ -8,7 +8,7 @@ Charts how much ore remains, and how rich it is, as a copper mine raises its cut
 
 **chart** draws an SVG of ore tonnage, average grade and contained copper, for the whole mine and for each phase, on three axes whose ticks line up. Each phase is marked with the highest cutoff that still fills the mill, or else labeled with its shortfall. `--mill` is the tonnes of ore that fill the mill during a phase, and `--mill-for` sets that for one phase. The chart goes on until every phase is down to about 1% of its rock, or as far as `--up-to GRADE`.
 
-**sweep** lists ore, waste and total tonnes, average grade and copper at each cutoff, as CSV.
+**sweep** lists ore, waste and total tonnes, average grade and copper at each cutoff, as CSV. It has semicolons and decimal commas if the table has semicolons, and otherwise commas and decimal points. It begins with a byte-order mark just when the table does, so that a spreadsheet keeps the accents. Options always take a decimal point.
 
 Both print unless they're given `-o FILE`, and read standard input if the table is `-`. The exit code is 1 for a bad table, 2 for a bad option or a file that can't be read, and 3 if the output can't be written. A closed pipe ends it quietly, with 141.
 

@@ -8,6 +8,20 @@ pub data Phase { name: Text, blocks: List<Block> }
 
 pub data BadTable { line: Int, reason: Text }
 
+// How a table is written, which tells us what the spreadsheet that saved it can read.
+pub data Notation { separator: csv.Separator, has_byte_order_mark: Bool }
+
+pub const byte_order_mark = "\u{feff}"
+
+pub fn notation_of(text: Str) -> Notation {
+  Notation {
+    separator: find_separator(text),
+    has_byte_order_mark: text.starts_with(byte_order_mark),
+  }
+}
+
+pub fn Notation.has_decimal_comma(self) -> Bool { @separator == ';' }
+
 // A block's weight always fits in Grams at these limits. No rock is denser than 25 t/m³, so that
 // limit also catches a table in kg/m³.
 table Column | spanish: Str | expected: Str {
@@ -41,10 +55,10 @@ pub spec fn has_clear_names(phases: [Phase]) -> Bool {
 fn parse_rows(text: Str) -> List<Phase> {
   claim if succeeds { has_clear_names(result) }
 
-  separator = find_separator(text)
+  notation = notation_of(text)
 
   // A named reader would refuse a short row of empty cells, or two ignored columns with one name.
-  var rows = csv.reader(text, separator)
+  var rows = csv.reader(text, notation.separator)
   _ = next_filled(edit rows)
   width = rows.row.size
   layout = Layout {
@@ -52,7 +66,7 @@ fn parse_rows(text: Str) -> List<Phase> {
     density: find_column(rows, :density),
     grade: find_column(rows, :grade),
     phase: find_column(rows, :phase),
-    has_decimal_comma: separator == ';',
+    has_decimal_comma: notation.has_decimal_comma(),
   }
 
   var blocks_by_phase = Map<Text, List<Block>>(), total: Grams = 0

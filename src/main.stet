@@ -2,7 +2,7 @@
 import cli
 import io
 import system
-import ./block_table { BadTable }
+import ./block_table { BadTable, Notation }
 import ./chart
 import ./deposit { Deposit }
 import ./mill { Demand, PhaseDemand }
@@ -43,10 +43,14 @@ SweepOptions is cli.Cli { step as "--step GRADE" }
 // The ways that a run can fail. Each one holds the message for the user.
 type Failure = bad_table(Text) | cannot_start(Text) | write_failed(Text)
 
-fn read_deposit(input: Path?, out: Path?) -> Deposit {
+fn read_table(input: Path?, out: Path?) -> (Deposit, Notation) {
   bytes = read_input(input, out) catch io.Error(e) { fail Failure.cannot_start("{e}") }
   text = bytes.utf8() else fail Failure.bad_table("the table isn't UTF-8. Save it as CSV UTF-8")
-  Deposit.parse(text) catch BadTable(e) { fail Failure.bad_table("line {e.line}: {e.reason}") }
+  deposit = Deposit.parse(text) catch BadTable(e) {
+    fail Failure.bad_table("line {e.line}: {e.reason}")
+  }
+
+  (deposit, block_table.notation_of(text))
 }
 
 fn read_input(input: Path?, out: Path?) -> List<u8> {
@@ -103,13 +107,13 @@ fn run(options: Options) {
   out = options.out?.path()
   match options.command {
     :chart(blocks, settings) => {
-      deposit = read_deposit(blocks.path(), out)
+      (deposit, _) = read_table(blocks.path(), out)
       svg = chart.draw(deposit, demands_of(deposit, settings), settings.up_to)
       io.save_or_print(out, add => add(svg))
     }
     :sweep(blocks, settings) => {
-      deposit = read_deposit(blocks.path(), out)
-      io.save_or_print(out, add => sweep.write(deposit, settings.step, add))
+      (deposit, notation) = read_table(blocks.path(), out)
+      io.save_or_print(out, add => sweep.write(deposit, settings.step, notation, add))
     }
   } catch io.Error(e) {
     fail Failure.write_failed("couldn't write the output: {e}")

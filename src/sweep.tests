@@ -1,8 +1,10 @@
+import ./block_table { Phase }
 import ./model { Mine }
+import ./samples { block }
 
 fn swept(text: Str, step: Step) -> Text {
   var output = List<u8>()
-  write(Deposit.parse(text), step, bytes => output.extend(bytes))
+  write(Deposit.parse(text), step, block_table.notation_of(text), bytes => output.extend(bytes))
   output.utf8_lossy()
 }
 
@@ -12,4 +14,11 @@ test "the whole sweep matches the model" (mine: Mine) {
   phases = mine.phases()
   expected = model.sweep_of(phases, step).map(row => "{row.join(",")}\n").join("")
   expect swept(model.table_of(phases), Measure.units(step)) == expected
+}
+
+test "a name that looks like a figure keeps its own marks" {
+  name = each("1.5", "1,5", "1;5", "-1.500,25")
+  separator = each(",", ";")
+  table = model.table_of([Phase { name, blocks: [block(2.5, 0.5)] }], separator)
+  expect csv.rows(swept(table, 1), separator[0])[3][0] == name
 }
