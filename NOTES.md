@@ -16,6 +16,7 @@
 10. Names that differ only in the width of their spaces, invisible characters or how an accent is saved are one phase, and every phase's card shows its whole name.
 11. No two phases in a chart or a sweep have names that differ only in case, and only the whole mine is called "All phases".
 12. The same blocks give the same names and figures in the sweep, however the table is separated.
+13. Every figure on a card can be read, and no text on a card hides another.
 
 ## Other rules
 - The mill's demand is the tonnes that it needs over a whole phase. Each phase has to fill it from its own blocks, with no stockpile from another.

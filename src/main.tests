@@ -5,6 +5,7 @@ import server/scenarios {
   CommandResult, check_all_or_nothing, read_file, read_file_bytes, run_command, write_file,
 }
 import ./block_table { Phase }
+import ./lettering
 import ./model { Mine }
 import ./picture
 import ./samples { block }
@@ -315,6 +316,23 @@ test "the options reach the picture" with scenarios {
       Phase { name: "F2", blocks: [block(337.5, 0.5)] },
     ]
     picture.check_chart(svg, phases, [4000, 300], 7)
+  })
+}
+
+test "no text in the saved chart overlaps another or leaves its card" with scenarios {
+  table = """
+    volume,density,grade,phase
+    6000000,2.6,1.25,Fase 1
+    4000000,2.5,0.65,Fase 1
+    5000000,2.7,0.2,Fase 1
+    3000000,2.6,0.9,Fase 2
+    2000000,2.5,0.35,Fase 2
+    """
+  with_tool(() => {
+    expect run_command("chart - --mill 22000000 -o chart.svg", input: table) == CommandResult {}
+    svg = read_file("chart.svg") else panic("the chart wasn't saved")
+    expect svg.count(`class="card"`) == 3
+    expect lettering.faults(svg) == []
   })
 }
 

@@ -10,7 +10,7 @@ pub fn Element.number(self, name: Str) -> F64 {
   number_in(@attributes.get(name) else panic("<{@tag}> has no {name}"))
 }
 
-fn number_in(text: Str) -> F64 { text.to_float() else panic("\"{text}\" isn't a number") }
+pub fn number_in(text: Str) -> F64 { text.to_float() else panic("\"{text}\" isn't a number") }
 
 fn elements_of(svg: Str) -> List<Element> {
   var elements = List<Element>(), groups: List<Text> = [""]
