@@ -1,3 +1,5 @@
+import ./lettering
+
 fn chart_of(rows: Str, demand: Demand = 1, up_to: Grade? = none) -> Text {
   deposit = Deposit.parse("volume,density,grade,phase\n{rows}")
   draw(deposit, List.filled(deposit.phases.size, demand), up_to)
@@ -55,6 +57,29 @@ test "any table can be drawn" (
   svg = chart_of(rows, demand, up_to)
   expect not svg.contains("NaN") and not svg.contains("inf")
   expect not svg.contains("='-") and not svg.contains("=\"-") and not svg.contains("V-")
+  expect lettering.faults(svg) == []
+}
+
+// In these tests, phase B is there to make the cards narrow.
+test "the longest sentences fit a narrow card" {
+  rows = "1000000000,25,100,A\n".repeat(20) + "1000000000,25,99.999999,A\n".repeat(20)
+  demand = each(rock.max_tonnes / 2, rock.max_tonnes)
+  expect lettering.faults(chart_of("{rows}0,1,0,B", demand)) == []
+}
+
+test "the longest tick labels fit a narrow card" {
+  grade = Measure.units(each(1, 79, 199))
+  expect lettering.faults(chart_of("100,1,{grade},A\n0,1,0,B")) == []
+}
+
+test "a cutoff's label is clear of the axes' headings, wherever it is" {
+  grade = Measure.units(each(0..=20) * 4_999_999)
+  expect lettering.faults(chart_of("1,2,{grade},A\n0,1,0,B", up_to: 100)) == []
+}
+
+test "a name in wide letters fits a narrow card" {
+  name = "W".repeat(each(36, 37, 200))
+  expect lettering.faults(chart_of("1,2,1,{name}\n0,1,0,B")) == []
 }
 
 test "cards stay on the page and don't overlap" {

@@ -2,6 +2,7 @@
 import ./block_table { Phase }
 import ./chart
 import ./deposit { Deposit }
+import ./lettering
 import ./mill { Demand }
 import ./model { Figures, Mine }
 import ./reading { Card, Chart, Scale }
@@ -157,6 +158,7 @@ pub fn check_chart(svg: Str, phases: [Phase], demands: [Demand], up_to: Grade?) 
   var parts = copy phases
   if phases.size > 1 { parts.insert(0, model.all_phases(phases)) }
   expect cards.map(card => card.name) == parts.map(part => part.name)
+  expect lettering.faults(svg) == []
 
   cutoffs = cards[0].cutoff_scale().ticks.map(tick => tick.value)
   for at, card in cards {
