@@ -27,7 +27,10 @@ A table in which two names differ only in case, such as "Fase 1" and "FASE 1", i
 A table that's separated by semicolons takes decimal commas, as a Chilean spreadsheet writes it. Any other takes decimal points. Thousands separators are refused. The blocks may weigh up to 10¹² t in all. Ten million of them take a few seconds and about 1.2 GB.
 
 ## What's proved
-The proofs start once the table has been read into phases of blocks, and stop where tonnes and grades become pixels and text. They cover every run that finishes.
+But for those about names, the proofs start once the table has been read into phases of blocks. They stop where names, tonnes and grades become pixels and text. They cover every run that finishes.
+
+**The names**
+- Of the phases that a chart or a sweep is given, no two have names that differ only in case. Only the whole mine is called "All phases", in any case. Tidying a name's spaces, and which tables are refused, are only tested.
 
 **The figures**
 - Ore and waste add up to the total, in whole tonnes, at every cutoff.
@@ -47,10 +50,11 @@ The proofs start once the table has been read into phases of blocks, and stop wh
 - A plot's three vertical axes have the same number of ticks, and each reaches as high as its points. The axis of ore also reaches the mill's demand. The demand, the cutoff and the shortfall are marked on the same plot that's drawn.
 
 ## What's only tested
-- **Reading the table** and grouping its blocks by phase. Generated tables, with different separators and orders of columns, have to give back every row, or name the line of the bad one. A generated name has to give the same chart however its spaces and accents are saved, and numbered phases have to come in order.
-- **The SVG.** Tests read the finished chart as a person does, taking each scale from its labels and its unit. They compare the headings, the curves, the marks and the stated figures with a plain model, on generated mines. They read positions and don't render the picture, so they wouldn't notice text that overlaps.
+- **Reading the table** and grouping its blocks by phase. Generated tables, with different separators and orders of columns, have to give back every row, or name the line of the bad one. A generated name has to give the same chart however its spaces and accents are saved, and numbered phases have to come in order. A table of generated names has to be refused just when one changes case or is "All phases", and at that line.
+- **The SVG.** Tests read the finished chart as a person does, taking each scale from its labels and its unit. They compare the headings, the curves, the marks and the stated figures with a plain model, on generated mines.
+- **That no text on a card overlaps another or leaves the card,** on generated mines and with the longest figures. The tests don't render the picture. They measure each text by the SVG's style sheet and the widths of Helvetica and Arial, so they don't cover another font, or a long name in characters wider than W.
 - **The choice of axes:** that ticks are round, that little room is wasted, and where the chart ends by default.
-- **The sweep's CSV,** which has to equal the model's on generated mines.
+- **The sweep's CSV,** which has to equal the model's on generated mines and names, for each separator, with and without a byte-order mark.
 - **The command line and files:** reading the options, the exit codes, and that `--out` spares the table and is saved whole or not at all.
 - **Size.** A million blocks go through both commands. The sweep, and the chart's cutoffs and shortfall, are compared with sums that are worked out separately.
 
