@@ -91,6 +91,7 @@ fn parse_rows(text: Str) -> List<Phase> {
     } else {
       name = layout.phase_name(rows)
       if not blocks_by_phase.has(name) { add_name(edit names_by_key, name, rows) }
+      prove names_by_key.get(unicode.name_key(name)) == name  // It's recorded, new or not.
       blocks_by_phase.get_or_insert(name, []).push(block)
     }
   }

@@ -53,7 +53,7 @@ pub fn draw(deposit: Deposit, demands: [Demand], up_to: Grade?) -> Text {
   }
 
   for at, phase in deposit.phases {
-    invariant phase_card.calls.size == at
+    invariant phase_card.calls.size == at  // Each earlier phase has its one card.
 
     cards.push(phase_card(phase, demands[at], cutoff_axis, place_of(cards.size, count)))
   }
