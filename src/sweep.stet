@@ -1,8 +1,8 @@
 // The sweep of the cutoff, as CSV.
-import csv
-import ./block_table { Notation, byte_order_mark }
+import ./block_table { Notation }
 import ./deposit { Deposit, Part }
 import ./rock { Grade, Measure }
+import ./sheet { Sheet }
 
 pub type Step = Measure where 0 < it <= 100, "must be above 0 and at most 100"
 
@@ -12,42 +12,28 @@ const headings: List<Text> = [
 
 // `notation` is the table's. Passes `add` a row at a time, since a small step makes very many.
 pub fn write<E>(deposit: Deposit, step: Step, notation: Notation, add: fn([u8]) fails E) {
-  if notation.has_byte_order_mark { add(byte_order_mark) }
-  var writer = writer_for(notation)
-  writer.write_row(headings)
-  add(writer.take_text())
-
-  write_part(deposit.whole, step, notation, add)
-  for phase in deposit.phases { write_part(phase, step, notation, add) }
+  var sheet = Sheet(notation)
+  add(sheet.header(headings))
+  write_part(deposit.whole, step, edit sheet, add)
+  for phase in deposit.phases { write_part(phase, step, edit sheet, add) }
 }
 
 // Ends at the first cutoff that leaves no ore, or at the last that's a possible grade.
-fn write_part<E>(part: Part, step: Step, notation: Notation, add: fn([u8]) fails E) {
-  var writer = writer_for(notation), cutoff: Grade = 0
+fn write_part<E>(part: Part, step: Step, edit sheet: Sheet, add: fn([u8]) fails E) {
+  var cutoff: Grade = 0
   loop {
     split = part.curve.at(cutoff)
-    writer.write_row([
+    add(sheet.row([
       part.name,
-      figure(cutoff, notation),
+      sheet.figure(cutoff),
       "{split.ore}",
       "{split.waste}",
       "{part.curve.total()}",
-      split.average_grade.map(grade => figure(grade, notation)) else "",
-      figure(Measure.units(split.copper), notation),
-    ])
-    add(writer.take_text())
+      sheet.figure(split.average_grade),
+      sheet.figure(Measure.units(split.copper)),
+    ]))
 
     if split.average_grade is none { return }
     cutoff = Grade.of(cutoff + step) else return
   }
-}
-
-// A table with tabs or bars gets commas.
-fn writer_for(notation: Notation) -> csv.Writer {
-  csv.Writer.for_people(if notation.has_decimal_comma() { ';' } else { ',' }, line_ending: :lf)
-}
-
-fn figure(number: Measure, notation: Notation) -> Text {
-  digits = rock.plain(number)
-  if notation.has_decimal_comma() { digits.replace(".", ",") } else { digits }
 }

@@ -1,3 +1,4 @@
+import csv
 import ./block_table { Phase }
 import ./model { Mine }
 import ./samples { block }
