@@ -11,7 +11,7 @@ pub data Split {
 }
 
 // The sums over some blocks. `metal` is grams times millionths of a percent.
-data Pile { grams: Grams, metal: i128 }
+pub data Pile { grams: Grams, metal: i128 }
 
 // The blocks are richest first, so the ore at any cutoff is the first n, and `piles[n]` sums those.
 pub type Curve { pub readonly blocks: List<Block>, piles: List<Pile> }
@@ -68,7 +68,16 @@ pub fn Curve.total(self) -> Tonnes {
 // The grade of the richest block, or 0 if there are none.
 pub fn Curve.top_grade(self) -> Grade { @blocks.first()?.grade else 0 }
 
-// The ore is rounded down and the waste is what's left, since rounding both could lose a tonne.
+// The blocks that are at or above the cutoff.
+pub fn Curve.ore(self, cutoff: Grade) -> Pile {
+  claim never panics
+  claim result.grams == ore_grams(@blocks, cutoff) and result.metal == ore_metal(@blocks, cutoff)
+
+  count = @blocks.partition_point(block => block.grade >= cutoff)
+  proof ore_comes_first(@blocks, cutoff, count)
+  @piles[count]
+}
+
 pub fn Curve.at(self, cutoff: Grade) -> Split {
   claim never panics
   spec grams = ore_grams(@blocks, cutoff)
@@ -84,17 +93,8 @@ pub fn Curve.at(self, cutoff: Grade) -> Split {
   // Ore is never poorer than the cutoff.
   claim if result.average_grade is some(average) { average >= cutoff }
 
-  count = @blocks.partition_point(block => block.grade >= cutoff)
-  proof ore_comes_first(@blocks, cutoff, count)
   proof ore_is_bounded(@blocks, cutoff)
-  pile = @piles[count]
-  ore = pile.grams / grams_per_tonne
-  Split {
-    ore,
-    waste: @total() - ore,
-    average_grade: pile.average_grade(),
-    copper: Int(pile.metal / pure_copper.units),
-  }
+  @ore(cutoff).split(@total())
 }
 
 // Returns the highest cutoff that leaves at least this much ore, or none if all the rock is too
@@ -171,6 +171,18 @@ pub proof fn raising_the_cutoff(curve: Curve, low: Grade, high: Grade) {
 }
 
 const pure_copper: Grade = 100
+
+// Divides `total` tonnes of rock, of which this pile is the ore. The ore is rounded down and the
+// waste is what's left, since rounding both could lose a tonne.
+pub fn Pile.split(self, total: Tonnes) -> Split {
+  ore = @grams / grams_per_tonne
+  Split {
+    ore,
+    waste: total - ore,
+    average_grade: @average_grade(),
+    copper: Int(@metal / pure_copper.units),
+  }
+}
 
 fn Pile.average_grade(self) -> Grade? {
   if @grams == 0 { return none }

@@ -6,6 +6,7 @@ import ./block_table { BadTable, Notation }
 import ./chart
 import ./deposit { Deposit }
 import ./mill { Demand, PhaseDemand }
+import ./plan
 import ./rock { Grade }
 import ./sweep
 
@@ -17,12 +18,16 @@ data Options {
 }
 
 type Command =
-  | chart(blocks: cli.FileOrDash, ChartOptions)  // draw the curves as SVG
+  | chart(blocks: cli.FileOrDash, MillOptions, ChartOptions)  // draw the curves as SVG
+  | plan(blocks: cli.FileOrDash, MillOptions)  // list what each phase sends to the mill, as CSV
   | sweep(blocks: cli.FileOrDash, SweepOptions)  // list ore, waste, grade and copper as CSV
 
-data ChartOptions {
-  usual_demand: Demand?,  // the ore that fills the mill during one phase
+data MillOptions {
+  usual_demand: Demand?,             // the ore that fills the mill during one phase
   phase_demands: List<PhaseDemand>,  // the same for the named phase, in place of --mill
+}
+
+data ChartOptions {
   up_to: Grade?,  // how far to sweep the cutoff, instead of to where 1% of the rock is left
 }
 
@@ -32,12 +37,11 @@ data SweepOptions {
 
 Options is cli.Cli { out as "-o --out FILE", command as "COMMAND" }
 
-ChartOptions is cli.Cli {
-  usual_demand as "--mill TONNES",
-  phase_demands as "--mill-for PHASE=TONNES",
-  up_to as "--up-to GRADE"
+MillOptions is cli.Cli {
+  usual_demand as "--mill TONNES", phase_demands as "--mill-for PHASE=TONNES"
 }
 
+ChartOptions is cli.Cli { up_to as "--up-to GRADE" }
 SweepOptions is cli.Cli { step as "--step GRADE" }
 
 // The ways that a run can fail. Each one holds the message for the user.
@@ -76,7 +80,7 @@ fn is_behind_stdin(path: Path) -> Bool {
   io.stat(path)?.kind == :file and io.is_same_file("/dev/stdin", path)
 }
 
-fn demands_of(deposit: Deposit, settings: ChartOptions) -> List<Demand> {
+fn demands_of(deposit: Deposit, settings: MillOptions) -> List<Demand> {
   spec phases = deposit.phases.map(phase => phase.name)
   claim succeeds == mill.is_complete(phases, settings.usual_demand, settings.phase_demands)
   claim if succeeds { follows_options(result, deposit, settings) }
@@ -92,24 +96,33 @@ fn demands_of(deposit: Deposit, settings: ChartOptions) -> List<Demand> {
   }
 }
 
-spec fn follows_options(demands: [Demand], deposit: Deposit, settings: ChartOptions) -> Bool {
+spec fn follows_options(demands: [Demand], deposit: Deposit, settings: MillOptions) -> Bool {
   names = deposit.phases.map(phase => phase.name)
   mill.are_demands_of(demands, names, settings.usual_demand, settings.phase_demands)
 }
 
 fn run(options: Options) {
   claim before chart.draw(drawn, demands, up_to) {
-    options.command is :chart(_, asked)
-      and follows_options(demands, drawn, asked)
+    options.command is :chart(_, needs, asked)
+      and follows_options(demands, drawn, needs)
       and up_to == asked.up_to
+  }
+
+  claim before plan.write(planned, demands, _, _) {
+    options.command is :plan(_, needs) and follows_options(demands, planned, needs)
   }
 
   out = options.out?.path()
   match options.command {
-    :chart(blocks, settings) => {
+    :chart(blocks, needs, settings) => {
       (deposit, _) = read_table(blocks.path(), out)
-      svg = chart.draw(deposit, demands_of(deposit, settings), settings.up_to)
+      svg = chart.draw(deposit, demands_of(deposit, needs), settings.up_to)
       io.save_or_print(out, add => add(svg))
+    }
+    :plan(blocks, needs) => {
+      (deposit, notation) = read_table(blocks.path(), out)
+      demands = demands_of(deposit, needs)
+      io.save_or_print(out, add => plan.write(deposit, demands, notation, add))
     }
     :sweep(blocks, settings) => {
       (deposit, notation) = read_table(blocks.path(), out)

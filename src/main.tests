@@ -108,6 +108,61 @@ test "the chart is printed or saved" with scenarios {
   })
 }
 
+const two_phases = """
+  volume,density,grade,phase
+  400,2.5,1.2,Fase 1
+  400,2.5,0.6,Fase 1
+  400,2.5,0.3,Fase 1
+  400,2.5,0,Fase 1
+  200,2.5,0.8,Fase 2
+  200,2.5,0.2,Fase 2
+  800,2.5,0.05,Fase 2
+  """
+
+fn plan_with(rows: Str) -> CommandResult {
+  CommandResult {
+    stdout: """
+      phase,demand_t,break_even_pct,cutoff_pct,ore_t,waste_t,total_t,shortfall_t,low_grade_t,average_grade_pct,copper_t,strip_ratio
+      {rows}
+
+      """,
+  }
+}
+
+test "the plan is printed or saved, and a short phase sends every block" with scenarios {
+  command = "plan - --mill 1500 --mill-for 'Fase 1=4100'"
+  expected = plan_with("""
+    All phases,5600,,,7000,0,7000,100,,0.385714,27,0
+    Fase 1,4100,,,4000,0,4000,100,,0.525,21,0
+    Fase 2,1500,,0.05,3000,0,3000,0,,0.2,6,0
+    """)
+  with_tool(() => {
+    expect run_command(command, input: two_phases) == expected
+    expect run_command("{command} -o old", input: two_phases) == CommandResult {}
+    expect read_file("old") == expected.stdout
+  })
+}
+
+test "the plan refuses what the chart refuses, in the same words" with scenarios {
+  (arguments, exit_code) = each(
+    ("in -o old", 2),
+    ("in --mill 1 --mill-for F3=1 -o old", 2),
+    ("in --mill 1 --mill-for F2=1 --mill-for F2=2", 2),
+    ("in --mill 0", 2),
+    ("in --mill 1 -o ./in", 2),
+    ("x --mill 1", 2),
+    ("- --mill 1 -o old", 1),
+    ("in --mill 1 -o nowhere/out", 3),
+  )
+  input = "{blocks}\n1,1,1,f1"
+  with_tool(() => {
+    result = run_command("plan {arguments}", input: input)
+    expect result.exit_code == exit_code and result.stdout == ""
+    expect result == run_command("chart {arguments}", input: input)
+    expect read_file("in") == blocks and read_file("old") == "old"
+  })
+}
+
 test "each phase is measured against its own demand" with scenarios {
   with_tool(() => {
     svg = run_command("chart in --mill 2500 --mill-for F2=400").stdout
@@ -360,5 +415,6 @@ test "a run that's refused says why, and changes no file" with scenarios {
 }
 
 test "whatever fails, the saved file is the old one or the new one" with scenarios {
-  with_tool(() => check_all_or_nothing("sweep in -o old"))
+  command = each("sweep in", "plan in --mill 5000")
+  with_tool(() => check_all_or_nothing("{command} -o old"))
 }

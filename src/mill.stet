@@ -41,6 +41,17 @@ pub fn supply(curve: Curve, demand: Demand) -> Supply {
   :fills(cutoff)
 }
 
+pub fn Supply.cutoff(self) -> Grade? {
+  if self is :fills(cutoff) { cutoff } else { none }
+}
+
+pub fn Supply.shortfall(self) -> Int {
+  if self is :short(tonnes) { tonnes } else { 0 }
+}
+
+// The phase sends the mill its blocks that are at or above this grade.
+pub fn Supply.lowest_sent(self) -> Grade { @cutoff() else 0 }
+
 pub type DemandError = missing(phase: Text) | unknown(phase: Text) | repeated(phase: Text)
 
 // Returns the demand for each of `phases`, which is its entry in `by_phase`, or else `usual`.

@@ -1,6 +1,7 @@
 // The spec's rules, worked out slowly and a block at a time, to compare the program's output with.
 // It mustn't call the code that it checks.
 import ./block_table { Phase }
+import ./mill { Demand }
 import ./rock { Block, Measure }
 import ./samples { Level }
 
@@ -67,6 +68,18 @@ fn Mine.block(self, row: Row) -> Block {
   Block { grams: Int(row.weight) * @bulk.grams, grade: Measure.units(row.level * 123_457) }
 }
 
+// A phase's demand, as a percentage of its rock.
+pub type Share = Int where 1 <= it <= 150
+
+pub fn demands_of(phases: [Phase], shares: [Share; 3]) -> List<Demand> {
+  var demands = List<Demand>()
+  for at, phase in phases {
+    demands.push(max(figures_at(phase.blocks, 0).ore * shares[at] / 100, 1))
+  }
+
+  demands
+}
+
 fn decimal(millionths: Int, separator: Str) -> Text {
   digits = "{millionths / 1_000_000}.{(millionths % 1_000_000).zero_pad(6)}"
   digits.without_trailing_zeros().replace(".", if separator == ";" { "," } else { "." })
@@ -107,6 +120,56 @@ pub fn sweep_of(phases: [Phase], step: Int, separator: Str = ",") -> List<List<T
       ])
       if figures.average_grade is none { break }
     }
+  }
+
+  rows
+}
+
+// What a phase, or the whole mine, has and what it does with it.
+data Outcome { part: Phase, demand: Int, cutoff: Int?, sent: List<Block>, shortfall: Int }
+
+fn tonnes_in(blocks: [Block]) -> Int { blocks.sum(block => block.grams) / 1_000_000 }
+
+fn outcome_of(phase: Phase, demand: Int) -> Outcome {
+  cutoff = highest_cutoff(phase.blocks, demand)
+  sent = phase.blocks.filter(block => block.grade.units >= (cutoff else 0))
+  Outcome { part: phase, demand, cutoff, sent, shortfall: max(demand - tonnes_in(sent), 0) }
+}
+
+// The cells of the plan of a table that has this separator.
+pub fn plan_of(phases: [Phase], demands: [Demand], separator: Str = ",") -> List<List<Text>> {
+  outcomes = List.filled_by(phases.size, at => outcome_of(phases[at], demands[at]))
+  whole = Outcome {
+    part: all_phases(phases),
+    demand: outcomes.sum(outcome => outcome.demand),
+    cutoff: none,
+    sent: outcomes.flat_map(outcome => outcome.sent),
+    shortfall: outcomes.sum(outcome => outcome.shortfall),
+  }
+
+  var rows: List<List<Text>> = [
+    [
+      "phase", "demand_t", "break_even_pct", "cutoff_pct", "ore_t", "waste_t", "total_t",
+      "shortfall_t", "low_grade_t", "average_grade_pct", "copper_t", "strip_ratio",
+    ],
+  ]
+  for Outcome { part, demand, cutoff, sent, shortfall } in [whole] + outcomes {
+    Figures { ore, average_grade, copper, .. } = figures_at(sent, 0)
+    waste = tonnes_in(part.blocks) - ore
+    rows.push([
+      part.name,
+      "{demand}",
+      "",
+      cutoff.map(grade => decimal(grade, separator)) else "",
+      "{ore}",
+      "{waste}",
+      "{tonnes_in(part.blocks)}",
+      "{shortfall}",
+      "",
+      average_grade.map(grade => decimal(grade, separator)) else "",
+      decimal(copper, separator),
+      if ore == 0 { "" } else { decimal((200 * waste + ore) / (2 * ore) * 10_000, separator) },
+    ])
   }
 
   rows

@@ -4,7 +4,7 @@ import ./chart
 import ./deposit { Deposit }
 import ./lettering
 import ./mill { Demand }
-import ./model { Figures, Mine }
+import ./model { Figures, Mine, Share }
 import ./reading { Card, Chart, Scale }
 import ./rock { Block, Grade, Measure }
 import ./samples { block }
@@ -192,17 +192,9 @@ fn draw_and_check(phases: [Phase], demands: [Demand], up_to: Grade? = none) -> C
   reading.read_chart(svg)
 }
 
-// A phase's demand, as a percentage of its rock.
-type Share = Int where 1 <= it <= 150
-
 test "any mine's chart reads true" (mine: Mine, shares: [Share; 3], up_to: Grade?) {
   phases = mine.phases()
-  var demands = List<Demand>()
-  for at, phase in phases {
-    demands.push(max(model.figures_at(phase.blocks, 0).ore * shares[at] / 100, 1))
-  }
-
-  _ = draw_and_check(phases, demands, up_to)
+  _ = draw_and_check(phases, model.demands_of(phases, shares), up_to)
 }
 
 test "a card is headed with its phase's whole name" (length: u8) {

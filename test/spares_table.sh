@@ -16,7 +16,7 @@ redirected() { "$@" - < table; }
 open_both_ways() { "$@" - <> table; }
 partly_read() { { read -r _; "$@" -; } < table; }
 
-for command in sweep 'chart --mill 1'; do
+for command in sweep 'chart --mill 1' 'plan --mill 1'; do
   "$PROGRAM" $command original > expected
   for way in by_name by_link by_device redirected open_both_ways partly_read; do
     for out in table folder/../table soft hard; do
