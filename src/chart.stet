@@ -80,10 +80,12 @@ fn shared_axis(phases: [Part], demands: [Demand], up_to: Grade?) -> Axis {
   var marks = List<Grade>()
   for at, phase in phases {
     invariant every done in 0..at {
-      if mill.supply(phases[done].curve, demands[done]) is :fills(cutoff) { marks.has(cutoff) }
+      if mill.supply(phases[done].curve, demands[done], none) is :fills(cutoff) {
+        marks.has(cutoff)
+      }
     }
 
-    if mill.supply(phase.curve, demands[at]) is :fills(cutoff) { marks.push(cutoff) }
+    if mill.supply(phase.curve, demands[at], none) is :fills(cutoff) { marks.push(cutoff) }
   }
 
   if up_to is some(end) { return axis.single(max(end, marks.max() else 0).units) }
@@ -91,7 +93,7 @@ fn shared_axis(phases: [Part], demands: [Demand], up_to: Grade?) -> Axis {
 }
 
 spec fn has_room_for_mark(cutoff_axis: Axis, phase: Part, demand: Demand) -> Bool {
-  if mill.supply(phase.curve, demand) is :fills(cutoff) {
+  if mill.supply(phase.curve, demand, none) is :fills(cutoff) {
     cutoff.units <= plot.top(cutoff_axis)
   } else {
     true
@@ -161,16 +163,16 @@ fn phase_card(phase: Part, demand: Demand, cutoff_axis: Axis, place: Place) -> H
   // A phase is marked with its cutoff or with its shortfall, and never with both.
   claim panel.mark_cutoff called or panel.mark_shortfall called
   claim before panel.mark_cutoff(shown, _, marked, figures) {
-    mill.supply(phase.curve, demand) == :fills(marked)
+    mill.supply(phase.curve, demand, none) == :fills(marked)
       and figures == phase.curve.at(marked)
       and plot.is_exact_at(shown.points, phase.curve, marked)
   }
 
   claim before panel.mark_shortfall(_, _, tonnes, lacking) {
-    tonnes == demand and mill.supply(phase.curve, demand) == :short(lacking)
+    tonnes == demand and mill.supply(phase.curve, demand, none) == :short(lacking)
   }
 
-  supply = mill.supply(phase.curve, demand)
+  supply = mill.supply(phase.curve, demand, none)
   marks: List<Grade> = if supply is :fills(cutoff) { [cutoff] } else { [] }
   plotted = Plot(phase.curve, cutoff_axis, marks, demand * rock.grams_per_tonne)
   frame = place.frame()

@@ -19,12 +19,17 @@ data Options {
 
 type Command =
   | chart(blocks: cli.FileOrDash, MillOptions, ChartOptions)  // draw the curves as SVG
-  | plan(blocks: cli.FileOrDash, MillOptions)  // list what each phase sends to the mill, as CSV
+  // list what each phase sends to the mill, as CSV
+  | plan(blocks: cli.FileOrDash, MillOptions, BreakEvenOptions)
   | sweep(blocks: cli.FileOrDash, SweepOptions)  // list ore, waste, grade and copper as CSV
 
 data MillOptions {
   usual_demand: Demand?,             // the ore that fills the mill during one phase
   phase_demands: List<PhaseDemand>,  // the same for the named phase, in place of --mill
+}
+
+data BreakEvenOptions {
+  grade: Grade?,  // the lowest grade that pays for its milling, in percent copper
 }
 
 data ChartOptions {
@@ -41,6 +46,7 @@ MillOptions is cli.Cli {
   usual_demand as "--mill TONNES", phase_demands as "--mill-for PHASE=TONNES"
 }
 
+BreakEvenOptions is cli.Cli { grade as "--break-even GRADE" }
 ChartOptions is cli.Cli { up_to as "--up-to GRADE" }
 SweepOptions is cli.Cli { step as "--step GRADE" }
 
@@ -108,8 +114,10 @@ fn run(options: Options) {
       and up_to == asked.up_to
   }
 
-  claim before plan.write(planned, demands, _, _) {
-    options.command is :plan(_, needs) and follows_options(demands, planned, needs)
+  claim before plan.write(planned, demands, break_even, _, _) {
+    options.command is :plan(_, needs, money)
+      and follows_options(demands, planned, needs)
+      and break_even == money.grade
   }
 
   out = options.out?.path()
@@ -119,10 +127,10 @@ fn run(options: Options) {
       svg = chart.draw(deposit, demands_of(deposit, needs), settings.up_to)
       io.save_or_print(out, add => add(svg))
     }
-    :plan(blocks, needs) => {
+    :plan(blocks, needs, money) => {
       (deposit, notation) = read_table(blocks.path(), out)
       demands = demands_of(deposit, needs)
-      io.save_or_print(out, add => plan.write(deposit, demands, notation, add))
+      io.save_or_print(out, add => plan.write(deposit, demands, money.grade, notation, add))
     }
     :sweep(blocks, settings) => {
       (deposit, notation) = read_table(blocks.path(), out)

@@ -6,7 +6,7 @@ import server/scenarios {
 }
 import ./block_table { Phase }
 import ./lettering
-import ./model { Mine }
+import ./model { BreakEven, Mine }
 import ./picture
 import ./samples { block }
 
@@ -143,6 +143,58 @@ test "the plan is printed or saved, and a short phase sends every block" with sc
   })
 }
 
+test "a block at the break-even grade is sent to the mill, and a poorer one isn't" with scenarios {
+  table = """
+    volume,density,grade,phase
+    400,2.5,0.1,Fase 10
+    200,2.5,0.8,Fase 2
+    200,2.5,0.2,Fase 2
+    50,2.5,0.199999,Fase 2
+    """
+  expected = plan_with("""
+    All phases,2000,0.2,,1000,1125,2125,1000,0,0.5,5,1.13
+    Fase 2,1000,0.2,0.2,1000,125,1125,0,0,0.5,5,0.13
+    Fase 10,1000,0.2,,0,1000,1000,1000,0,,0,
+    """)
+  with_tool(() => {
+    expect run_command("plan - --mill 1000 --break-even 0.2", input: table) == expected
+  })
+}
+
+test "the parts of a tonne that the phases drop count in the whole mine's row" with scenarios {
+  table = """
+    volume,density,grade,phase
+    4,2.65,1,A
+    1,2.6,0.4,A
+    4,2.65,0.5,B
+    1,2.7,0.1,B
+    0.2,2.5,2,C
+    """
+  expected = plan_with("""
+    All phases,30,0.3,,21,6,27,10,3,0.778801,0.169,0.29
+    A,10,0.3,1,10,3,13,0,3,1,0.106,0.3
+    B,10,0.3,0.5,10,3,13,0,0,0.5,0.053,0.3
+    C,10,0.3,,0,0,0,10,0,2,0.01,
+    """)
+  with_tool(() => {
+    expect run_command("plan - --mill 10 --break-even 0.3", input: table) == expected
+  })
+}
+
+test "a plan has its table's semicolons and byte-order mark" with scenarios {
+  table = "\u{feff}volumen;densidad;ley;fase\r\n2000;2,5;3;Cañón\r\n2000;2,5;1;Cañón\r\n2000;2,5;0,5;Cañón\r\n"
+  stdout = """
+    \u{feff}phase;demand_t;break_even_pct;cutoff_pct;ore_t;waste_t;total_t;shortfall_t;low_grade_t;average_grade_pct;copper_t;strip_ratio
+    All phases;5000;1;;5000;10000;15000;0;5000;3;150;2
+    Cañón;5000;1;3;5000;10000;15000;0;5000;3;150;2
+
+    """
+  with_tool(() => {
+    expect run_command("plan - --mill 5000 --break-even 1", input: table)
+      == CommandResult { stdout }
+  })
+}
+
 test "the plan refuses what the chart refuses, in the same words" with scenarios {
   (arguments, exit_code) = each(
     ("in -o old", 2),
@@ -218,19 +270,19 @@ test "--mill-for can name any phase that a table can" (first: Piece, others: Lis
   })
 }
 
-test "any sweep has the model's cells, written as its table was" (
-  mine: Mine,
-  pieces: List<Piece>,
-  has_mark: Bool,
-) with scenarios {
+fn with_prefix(phases: [Phase], pieces: [Piece]) -> List<Phase> {
   prefix = pieces.map(piece => piece.text).join("")
-  phases = mine.phases().map(phase => Phase { ..phase, name: prefix + phase.name })
+  phases.map(phase => Phase { ..phase, name: prefix + phase.name })
+}
+
+// Runs the command on a table with each separator. `cells` gives what's expected for that one.
+fn check_sheets(command: Str, phases: [Phase], has_mark: Bool, cells: fn(Str) -> List<List<Text>>) {
   mark = if has_mark { "\u{feff}" } else { "" }
   with_tool(() => {
     var name_columns = Set<List<Text>>()
     for separator in [",", ";", "\t", "|"] {
       table = "{mark}{model.table_of(phases, separator)}"
-      output = run_command("sweep - --step 0.25", input: table).stdout
+      output = run_command(command, input: table).stdout
       expect output.starts_with("{mark}phase") and not output.has('\r')
 
       var rows = csv.rows(output, if separator == ";" { ';' } else { ',' })
@@ -240,11 +292,35 @@ test "any sweep has the model's cells, written as its table was" (
         row[0] = csv.unescape_formula(row[0])
       }
 
-      expect rows == model.sweep_of(phases, 250_000, separator)
+      expect rows == cells(separator)
     }
 
     // Even the marks that stop a formula are the same for every separator.
     expect name_columns.size == 1
+  })
+}
+
+test "any sweep has the model's cells, written as its table was" (
+  mine: Mine,
+  pieces: List<Piece>,
+  has_mark: Bool,
+) with scenarios {
+  phases = with_prefix(mine.phases(), pieces)
+  check_sheets("sweep - --step 0.25", phases, has_mark, separator => {
+    model.sweep_of(phases, 250_000, separator)
+  })
+}
+
+test "any plan has the model's cells, written as its table was" (
+  mine: Mine,
+  pieces: List<Piece>,
+  has_mark: Bool,
+  break_even: BreakEven,
+) with scenarios {
+  phases = with_prefix(mine.phases(), pieces)
+  grade = break_even.grade()
+  check_sheets("plan - --mill 50 --break-even {grade}", phases, has_mark, separator => {
+    model.plan_of(phases, List.filled(phases.size, 50), grade.units, separator)
   })
 }
 

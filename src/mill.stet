@@ -25,7 +25,7 @@ pub PhaseDemand is FromText {
 
 pub type Supply = fills(cutoff: Grade) | short(tonnes: Int)
 
-pub fn supply(curve: Curve, demand: Demand) -> Supply {
+pub fn supply(curve: Curve, demand: Demand, break_even: Grade?) -> Supply {
   // The mill is filled at the marked cutoff and at every lower one, but at none that's higher.
   claim if result is :fills(highest) {
     every cutoff: Grade { (curve.at(cutoff).ore >= demand) == (cutoff <= highest) }
@@ -34,11 +34,23 @@ pub fn supply(curve: Curve, demand: Demand) -> Supply {
   // Rounding never promises the mill rock that isn't there, even by a gram.
   claim if result is :fills(highest) { rock.ore_grams(curve.blocks, highest) >= demand * 1_000_000 }
 
-  // A shortfall is what's missing when every block goes to the mill.
-  claim if result is :short(tonnes) { tonnes > 0 and curve.at(0).ore + tonnes == demand }
+  // A shortfall is what's missing when every block that's worth milling goes to the mill.
+  claim if result is :short(tonnes) {
+    tonnes > 0 and curve.at(break_even else 0).ore + tonnes == demand
+  }
 
-  cutoff = curve.highest_cutoff(demand * grams_per_tonne) else return :short(demand - curve.total())
-  :fills(cutoff)
+  // No block below the break-even grade is sent to the mill, or counted toward filling it.
+  claim if break_even is some(least) {
+    result.lowest_sent(least) >= least
+      and rock.ore_grams(curve.blocks, least) >= (demand - result.shortfall()) * 1_000_000
+  }
+
+  least = break_even else 0
+  if curve.highest_cutoff(demand * grams_per_tonne) is some(cutoff) and cutoff >= least {
+    return :fills(cutoff)
+  }
+
+  :short(demand - curve.at(least).ore)
 }
 
 pub fn Supply.cutoff(self) -> Grade? {
@@ -50,7 +62,7 @@ pub fn Supply.shortfall(self) -> Int {
 }
 
 // The phase sends the mill its blocks that are at or above this grade.
-pub fn Supply.lowest_sent(self) -> Grade { @cutoff() else 0 }
+pub fn Supply.lowest_sent(self, break_even: Grade?) -> Grade { @cutoff() else break_even else 0 }
 
 pub type DemandError = missing(phase: Text) | unknown(phase: Text) | repeated(phase: Text)
 

@@ -2,29 +2,49 @@ import ./samples { Level, Sample, block, blocks_of, grade_of }
 
 test "the cutoff falls a whole grade at a time as the mill needs more" {
   curve = Curve([block(100, 0.5), block(200, 1.25), block(700, 0), block(300, 0.5)])
-  expect supply(curve, each(1, 200)) == :fills(1.25)
-  expect supply(curve, each(201, 301, 600)) == :fills(0.5)
-  expect supply(curve, each(601, 1300)) == :fills(0)
-  expect supply(curve, 1301) == :short(1)
+  expect supply(curve, each(1, 200), none) == :fills(1.25)
+  expect supply(curve, each(201, 301, 600), none) == :fills(0.5)
+  expect supply(curve, each(601, 1300), none) == :fills(0)
+  expect supply(curve, 1301, none) == :short(1)
 }
 
-expect supply(Curve([block(999.999999, 1)]), 1000) == :short(1)
-expect supply(Curve([]), max_tonnes) == :short(max_tonnes)
+expect supply(Curve([block(999.999999, 1)]), 1000, none) == :short(1)
+expect supply(Curve([]), max_tonnes, none) == :short(max_tonnes)
 
 test "a block that weighs nothing doesn't set the cutoff" {
-  expect supply(Curve([block(0, 9), block(10, 1), block(0, 0.5)]), 10) == :fills(1)
+  expect supply(Curve([block(0, 9), block(10, 1), block(0, 0.5)]), 10, none) == :fills(1)
+}
+
+test "a cutoff is kept at the break-even grade, and lost just below it" {
+  curve = Curve([block(100.5, 0.5), block(200, 1.25), block(700, 0), block(300, 0.5)])
+  expect supply(curve, 600, each(0, 0.499999, 0.5)) == :fills(0.5)
+  expect supply(curve, 600, each(0.500001, 1.25)) == :short(400)
+  expect supply(curve, 600, each(1.250001, 100)) == :short(600)
+}
+
+test "barren rock fills the mill only if it breaks even" {
+  curve = Curve([block(54.9, 0.5), block(100, 0)])
+  expect supply(curve, 146, 0) == :fills(0)
+  expect supply(curve, 146, 0.000001) == :short(92)
+  expect supply(curve, 200, 0.000001) == :short(146)
 }
 
 type SmallDemand = Int where 1 <= it <= 200
 
-test "matches trying every cutoff" (samples: List<Sample>, demand: SmallDemand) {
-  var expected = Supply.short(demand - samples.sum(sample => Int(sample.kilograms)) / 1000)
-  for level in 0..=8 {
+test "matches trying every cutoff" (
+  samples: List<Sample>,
+  demand: SmallDemand,
+  break_even: Level?,
+) {
+  least = break_even else 0
+  worth_milling = samples.filter(sample => sample.level >= least)
+  var expected = Supply.short(demand - worth_milling.sum(sample => Int(sample.kilograms)) / 1000)
+  for level in least..=8 {
     ore = samples.filter(sample => sample.level >= level).sum(sample => Int(sample.kilograms))
     if ore >= demand * 1000 { expected = :fills(grade_of(level)) }
   }
 
-  expect supply(Curve(blocks_of(samples)), demand) == expected
+  expect supply(Curve(blocks_of(samples)), demand, break_even.map(grade_of)) == expected
 }
 
 fn given(phase: Str, tonnes: Demand) -> PhaseDemand { PhaseDemand { phase, tonnes } }

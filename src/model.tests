@@ -2,7 +2,7 @@
 // It mustn't call the code that it checks.
 import ./block_table { Phase }
 import ./mill { Demand }
-import ./rock { Block, Measure }
+import ./rock { Block, Grade, Measure }
 import ./samples { Level }
 
 // Ore and waste are in tonnes, copper is in grams, and grades are in millionths of a percent.
@@ -68,6 +68,12 @@ fn Mine.block(self, row: Row) -> Block {
   Block { grams: Int(row.weight) * @bulk.grams, grade: Measure.units(row.level * 123_457) }
 }
 
+// A generated break-even grade: one that blocks have, or a millionth of a percent to either side.
+pub data BreakEven { level: Level, offset: Offset }
+pub type Offset = Int where -1 <= it <= 1
+
+pub fn BreakEven.grade(self) -> Grade { Measure.units(max(@level * 123_457 + @offset, 0)) }
+
 // A phase's demand, as a percentage of its rock.
 pub type Share = Int where 1 <= it <= 150
 
@@ -130,15 +136,25 @@ data Outcome { part: Phase, demand: Int, cutoff: Int?, sent: List<Block>, shortf
 
 fn tonnes_in(blocks: [Block]) -> Int { blocks.sum(block => block.grams) / 1_000_000 }
 
-fn outcome_of(phase: Phase, demand: Int) -> Outcome {
-  cutoff = highest_cutoff(phase.blocks, demand)
-  sent = phase.blocks.filter(block => block.grade.units >= (cutoff else 0))
+pub fn worth_milling(blocks: [Block], break_even: Int?) -> List<Block> {
+  blocks.filter(block => block.grade.units >= (break_even else 0))
+}
+
+fn outcome_of(phase: Phase, demand: Int, break_even: Int?) -> Outcome {
+  usable = worth_milling(phase.blocks, break_even)
+  cutoff = highest_cutoff(usable, demand)
+  sent = usable.filter(block => block.grade.units >= (cutoff else 0))
   Outcome { part: phase, demand, cutoff, sent, shortfall: max(demand - tonnes_in(sent), 0) }
 }
 
 // The cells of the plan of a table that has this separator.
-pub fn plan_of(phases: [Phase], demands: [Demand], separator: Str = ",") -> List<List<Text>> {
-  outcomes = List.filled_by(phases.size, at => outcome_of(phases[at], demands[at]))
+pub fn plan_of(
+  phases: [Phase],
+  demands: [Demand],
+  break_even: Int?,
+  separator: Str = ",",
+) -> List<List<Text>> {
+  outcomes = List.filled_by(phases.size, at => outcome_of(phases[at], demands[at], break_even))
   whole = Outcome {
     part: all_phases(phases),
     demand: outcomes.sum(outcome => outcome.demand),
@@ -156,16 +172,17 @@ pub fn plan_of(phases: [Phase], demands: [Demand], separator: Str = ",") -> List
   for Outcome { part, demand, cutoff, sent, shortfall } in [whole] + outcomes {
     Figures { ore, average_grade, copper, .. } = figures_at(sent, 0)
     waste = tonnes_in(part.blocks) - ore
+    low_grade = tonnes_in(worth_milling(part.blocks, break_even)) - ore
     rows.push([
       part.name,
       "{demand}",
-      "",
+      break_even.map(grade => decimal(grade, separator)) else "",
       cutoff.map(grade => decimal(grade, separator)) else "",
       "{ore}",
       "{waste}",
       "{tonnes_in(part.blocks)}",
       "{shortfall}",
-      "",
+      if break_even is none { "" } else { "{low_grade}" },
       average_grade.map(grade => decimal(grade, separator)) else "",
       decimal(copper, separator),
       if ore == 0 { "" } else { decimal((200 * waste + ore) / (2 * ore) * 10_000, separator) },

@@ -1,19 +1,22 @@
 import ./block_table { Phase }
-import ./model { Mine, Share }
+import ./model { BreakEven, Mine, Share }
 import ./rock { max_tonnes }
 import ./samples { block }
 
-fn planned(phases: [Phase], demands: [Demand]) -> List<Text> {
+fn planned(phases: [Phase], demands: [Demand], break_even: Grade? = none) -> List<Text> {
   text = model.table_of(phases)
   var output = List<u8>()
-  write(Deposit.parse(text), demands, block_table.notation_of(text), bytes => output.extend(bytes))
+  notation = block_table.notation_of(text)
+  write(Deposit.parse(text), demands, break_even, notation, bytes => output.extend(bytes))
   output.utf8_lossy().lines().map(line => "{line}")
 }
 
-test "the whole plan matches the model" (mine: Mine, shares: [Share; 3]) {
+test "the whole plan matches the model" (mine: Mine, shares: [Share; 3], drawn: BreakEven?) {
   phases = mine.phases()
   demands = model.demands_of(phases, shares)
-  expect planned(phases, demands) == model.plan_of(phases, demands).map(row => row.join(","))
+  break_even = drawn?.grade()
+  expected = model.plan_of(phases, demands, break_even?.units).map(row => row.join(","))
+  expect planned(phases, demands, break_even) == expected
 }
 
 test "one phase's surplus doesn't hide another's shortfall, and the whole is rounded once" {
