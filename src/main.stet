@@ -5,6 +5,7 @@ import system
 import ./block_table { BadTable, Notation }
 import ./chart
 import ./deposit { Deposit }
+import ./economics { Cost, Economics, Price, Recovery }
 import ./mill { Demand, PhaseDemand }
 import ./plan
 import ./rock { Grade }
@@ -30,6 +31,9 @@ data MillOptions {
 
 data BreakEvenOptions {
   grade: Grade?,  // the lowest grade that pays for its milling, in percent copper
+  price: Price?,  // US$ per pound of copper, with --recovery and --cost in place of --break-even
+  recovery: Recovery?,  // how much of the copper the mill recovers, such as 88
+  cost: Cost?,  // US$ per tonne milled
 }
 
 data ChartOptions {
@@ -46,7 +50,13 @@ MillOptions is cli.Cli {
   usual_demand as "--mill TONNES", phase_demands as "--mill-for PHASE=TONNES"
 }
 
-BreakEvenOptions is cli.Cli { grade as "--break-even GRADE" }
+BreakEvenOptions is cli.Cli {
+  grade as "--break-even GRADE",
+  price as "--price DOLLARS",
+  recovery as "--recovery PERCENT",
+  cost as "--cost DOLLARS"
+}
+
 ChartOptions is cli.Cli { up_to as "--up-to GRADE" }
 SweepOptions is cli.Cli { step as "--step GRADE" }
 
@@ -107,6 +117,46 @@ spec fn follows_options(demands: [Demand], deposit: Deposit, settings: MillOptio
   mill.are_demands_of(demands, names, settings.usual_demand, settings.phase_demands)
 }
 
+fn break_even_of(given: BreakEvenOptions) -> Grade? {
+  claim succeeds == any grade: Grade? { is_break_even(grade, given) }
+  claim if succeeds { is_break_even(result, given) }
+
+  if (given.price, given.recovery, given.cost) is (none, none, none) { return given.grade }
+  if given.grade is not none {
+    fail Failure.cannot_start(
+      "give either --break-even or --price, --recovery and --cost, not both"
+    )
+  }
+
+  (some(price), some(recovery), some(cost)) = (given.price, given.recovery, given.cost)
+    else fail Failure.cannot_start(
+      "the break-even grade also needs {missing_options(given).join(" and ")}"
+    )
+
+  Economics { price, recovery, cost }.break_even()
+    else fail Failure.cannot_start("the break-even grade is above 100%, so no rock would pay")
+}
+
+fn missing_options(given: BreakEvenOptions) -> List<Text> {
+  var missing = List<Text>()
+  if given.price is none { missing.push("--price") }
+  if given.recovery is none { missing.push("--recovery") }
+  if given.cost is none { missing.push("--cost") }
+  missing
+}
+
+// It's --break-even if there are no prices. With all three, a grade pays just if it's at least
+// this.
+spec fn is_break_even(found: Grade?, given: BreakEvenOptions) -> Bool {
+  match (given.grade, given.price, given.recovery, given.cost) {
+    (_, none, none, none) => found == given.grade
+    (none, some(price), some(recovery), some(cost)) => found is some(least) and every grade: Grade {
+      economics.pays(Economics { price, recovery, cost }, grade) == (grade >= least)
+    }
+    else => false
+  }
+}
+
 fn run(options: Options) {
   claim before chart.draw(drawn, demands, up_to) {
     options.command is :chart(_, needs, asked)
@@ -117,7 +167,7 @@ fn run(options: Options) {
   claim before plan.write(planned, demands, break_even, _, _) {
     options.command is :plan(_, needs, money)
       and follows_options(demands, planned, needs)
-      and break_even == money.grade
+      and is_break_even(break_even, money)
   }
 
   out = options.out?.path()
@@ -128,9 +178,10 @@ fn run(options: Options) {
       io.save_or_print(out, add => add(svg))
     }
     :plan(blocks, needs, money) => {
+      break_even = break_even_of(money)
       (deposit, notation) = read_table(blocks.path(), out)
       demands = demands_of(deposit, needs)
-      io.save_or_print(out, add => plan.write(deposit, demands, money.grade, notation, add))
+      io.save_or_print(out, add => plan.write(deposit, demands, break_even, notation, add))
     }
     :sweep(blocks, settings) => {
       (deposit, notation) = read_table(blocks.path(), out)

@@ -181,6 +181,72 @@ test "the parts of a tonne that the phases drop count in the whole mine's row" w
   })
 }
 
+const prices = "--price 4 --recovery 88 --cost 15"
+
+test "a price, a recovery and a cost give the break-even grade" with scenarios {
+  expected = plan_with("""
+    All phases,3000,0.193293,,3000,4000,7000,500,1000,0.766666,23,1.33
+    Fase 1,1500,0.193293,0.6,2000,2000,4000,0,1000,0.9,18,1
+    Fase 2,1500,0.193293,,1000,2000,3000,500,0,0.5,5,2
+    """)
+  with_tool(() => {
+    expect run_command("plan - --mill 1500 {prices}", input: two_phases) == expected
+  })
+}
+
+test "a block that would lose the least bit of money isn't sent" with scenarios {
+  table = "volume,density,grade,phase\n40,2.5,0.193293,Norte\n40,2.5,0.193292,Norte\n"
+  expected = plan_with("""
+    All phases,200,0.193293,,100,100,200,100,0,0.193293,0.193293,1
+    Norte,200,0.193293,,100,100,200,100,0,0.193293,0.193293,1
+    """)
+  with_tool(() => {
+    expect run_command("plan - --mill 200 {prices}", input: table) == expected
+  })
+}
+
+test "the break-even grade is given in one whole form, and is at most 100" with scenarios {
+  both = "give either --break-even or --price, --recovery and --cost, not both"
+  needs = "the break-even grade also needs"
+  (options, message) = each(
+    ("--price 4 --cost 15", "{needs} --recovery"),
+    ("--price 4 --recovery 88", "{needs} --cost"),
+    ("--recovery 88 --cost 15", "{needs} --price"),
+    ("--price 4", "{needs} --recovery and --cost"),
+    ("--recovery 88", "{needs} --price and --cost"),
+    ("--cost 0", "{needs} --price and --recovery"),
+    ("--break-even 0.2 {prices}", "{both}"),
+    ("--break-even 0 --cost 15", "{both}"),
+    (
+      "--price 1 --recovery 100 --cost 2204.620001",
+      "the break-even grade is above 100%, so no rock would pay",
+    ),
+  )
+  with_tool(() => {
+    expect run_command("plan - --mill 1500 {options} -o old", input: two_phases)
+      == refused(2, message)
+    expect read_file("old") == "old"
+  })
+}
+
+test "each option of the break-even grade is taken up to its limits, and no further"
+    with scenarios {
+  (option, others, taken, past) = each(
+    ("--break-even", "", "0 100", "-0.000001 100.000001 0.1234567"),
+    ("--price", "--recovery 88 --cost 0", "0.000001 100", "0 100.000001 4.0000001"),
+    ("--recovery", "--price 4 --cost 15", "1.000001 100", "0.88 1 100.000001 88.0000001"),
+    ("--cost", "--price 100 --recovery 88", "0 10000", "-0.000001 10000.000001 0.0000001"),
+  )
+  command = "plan in --mill 1 {others} {option}"
+  with_tool(() => {
+    for value in taken.words() { expect run_command("{command} {value}").exit_code == 0 }
+    for value in past.words() {
+      result = run_command("{command} {value}")
+      expect result.exit_code == 2 and result.stdout == "" and result.stderr.contains(option)
+    }
+  })
+}
+
 test "a plan has its table's semicolons and byte-order mark" with scenarios {
   table = "\u{feff}volumen;densidad;ley;fase\r\n2000;2,5;3;Cañón\r\n2000;2,5;1;Cañón\r\n2000;2,5;0,5;Cañón\r\n"
   stdout = """
