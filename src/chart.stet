@@ -10,6 +10,7 @@ import ./plot { Plot }
 import ./rock { Grade, Measure }
 
 const style: Html = embed "style.html"
+const break_even_style: Html = embed "break_even_style.html"
 
 // In pixels.
 const page_width = 1300
@@ -22,82 +23,95 @@ const half_width = (full_width - gap) / 2
 data Place { left: Int, top: Int, width: Int }
 
 // `demands` has an item for each phase.
-pub fn draw(deposit: Deposit, demands: [Demand], up_to: Grade?) -> Text {
+pub fn draw(deposit: Deposit, demands: [Demand], up_to: Grade?, break_even: Grade?) -> Text {
   require demands.size == deposit.phases.size
 
-  // Each phase gets one card, in order, with its own demand.
+  // Each phase gets one card, in order, with its own demand. All have the one break-even grade.
   claim phase_card.calls.size == deposit.phases.size
-  claim before phase_card(phase, demand, _, _) {
+  claim before phase_card(phase, demand, grade, _, _) {
     phase_card.calls.size < demands.size
       and phase == deposit.phases[phase_card.calls.size]
       and demand == demands[phase_card.calls.size]
+      and grade == break_even
   }
 
   claim if deposit.phases.size > 1 { whole_card called }
-  claim before whole_card(whole, _, _) { whole == deposit.whole }
+  claim before whole_card(whole, grade, _, _) { whole == deposit.whole and grade == break_even }
 
   // Every plot has the same axis of cutoffs, and vertical axes that share their grid lines.
   claim before panel.draw(plotted, _) {
-    plotted.cutoff_axis == shared_axis(deposit.phases, demands, up_to)
+    plotted.cutoff_axis == shared_axis(deposit.phases, demands, up_to, break_even)
       and plot.has_aligned_axes(plotted)
   }
 
-  cutoff_axis = shared_axis(deposit.phases, demands, up_to)
+  cutoff_axis = shared_axis(deposit.phases, demands, up_to, break_even)
 
   // A single phase is the whole mine, so there's no need to show both.
   shows_whole = deposit.phases.size > 1
   count = deposit.phases.size + if shows_whole { 1 } else { 0 }
   var cards = List<Html>()
   if shows_whole {
-    cards.push(whole_card(deposit.whole, cutoff_axis, place_of(0, count)))
+    cards.push(whole_card(deposit.whole, break_even, cutoff_axis, place_of(0, count)))
   }
 
   for at, phase in deposit.phases {
     invariant phase_card.calls.size == at  // Each earlier phase has its one card.
 
-    cards.push(phase_card(phase, demands[at], cutoff_axis, place_of(cards.size, count)))
+    cards.push(phase_card(phase, demands[at], break_even, cutoff_axis, place_of(cards.size, count)))
   }
 
   height = place_of(count - 1, count).top + card_height + gap
+  styles: List<Html> = if break_even is none { [style] } else { [style, break_even_style] }
   page: Html = """
     <svg xmlns="http://www.w3.org/2000/svg" width="{page_width}" height="{height}" viewBox="0 0 {page_width} {height}">
     <title>Ore grade and tonnage curves</title>
-    {style}<rect width="{page_width}" height="{height}" fill="#f5f3ee"/>
+    {styles}<rect width="{page_width}" height="{height}" fill="#f5f3ee"/>
     <text class="title" x="{gap}" y="40">Ore grade and tonnage curves</text>
-    {legend()}{cards}</svg>
+    {legend(break_even)}{cards}</svg>
 
     """
   page.xml()
 }
 
 // The axis goes to `up_to`, or by default to where the ore has all but run out. Either way, it's
-// extended to show the mark of every phase.
-fn shared_axis(phases: [Part], demands: [Demand], up_to: Grade?) -> Axis {
+// extended to show the mark of every phase, and the break-even grade.
+fn shared_axis(phases: [Part], demands: [Demand], up_to: Grade?, break_even: Grade?) -> Axis {
   proved require demands.size == phases.size
-  claim every at, phase in phases { has_room_for_mark(result, phase, demands[at]) }
-  claim if up_to is some(end) { end.units <= plot.top(result) }
+  claim every at, phase in phases { has_room_for_mark(result, phase, demands[at], break_even) }
+  claim reaches(result, break_even)
+  claim reaches(result, up_to)
 
   var marks = List<Grade>()
   for at, phase in phases {
     invariant every done in 0..at {
-      if mill.supply(phases[done].curve, demands[done], none) is :fills(cutoff) {
+      if mill.supply(phases[done].curve, demands[done], break_even) is :fills(cutoff) {
         marks.has(cutoff)
       }
     }
 
-    if mill.supply(phase.curve, demands[at], none) is :fills(cutoff) { marks.push(cutoff) }
+    if mill.supply(phase.curve, demands[at], break_even) is :fills(cutoff) { marks.push(cutoff) }
   }
 
+  if break_even is some(grade) { marks.push(grade) }
   if up_to is some(end) { return axis.single(max(end, marks.max() else 0).units) }
   plot.axis_past(marks + phases.map(phase => plot.start_of_tail(phase.curve)))
 }
 
-spec fn has_room_for_mark(cutoff_axis: Axis, phase: Part, demand: Demand) -> Bool {
-  if mill.supply(phase.curve, demand, none) is :fills(cutoff) {
+spec fn has_room_for_mark(
+  cutoff_axis: Axis,
+  phase: Part,
+  demand: Demand,
+  break_even: Grade?,
+) -> Bool {
+  if mill.supply(phase.curve, demand, break_even) is :fills(cutoff) {
     cutoff.units <= plot.top(cutoff_axis)
   } else {
     true
   }
+}
+
+spec fn reaches(cutoff_axis: Axis, grade: Grade?) -> Bool {
+  if grade is some(mark) { mark.units <= plot.top(cutoff_axis) } else { true }
 }
 
 // Cards go two to a row. If their number is odd, the first gets a row to itself.
@@ -114,13 +128,17 @@ fn place_of(index: Int, count: Int) -> Place {
   }
 }
 
-fn legend() -> Html {
+fn legend(break_even: Grade?) -> Html {
   curve_key: Html = "<path d='M0 0H27'/>"
   line_key: Html = "<line x2='27'/>"
   var keys = List<Html>(), x = gap
   for series in Series.all { keys.push(key(edit x, series.name, curve_key, series.title)) }
   keys.push(key(edit x, "demand", line_key, "Ore that fills the mill"))
   keys.push(key(edit x, "cutoff", line_key, "Highest cutoff that fills it"))
+  if break_even is not none {
+    keys.push(key(edit x, "break-even", line_key, "Break-even grade"))
+  }
+
   Html.join(keys)
 }
 
@@ -131,21 +149,44 @@ fn key(edit x: Int, class: Str, sample: Html, title: Str) -> Html {
   "<g class='{class}' transform='translate({left} 63)'>{sample}<text x='35' y='4'>{title}</text></g>\n"
 }
 
-fn Place.frame(self) -> Frame {
-  Frame { left: 66, top: 130, right: @width - 126, bottom: card_height - 52 }
+fn Place.frame(self, break_even: Grade?) -> Frame {
+  top = if break_even is none { 130 } else { 130 + panel.break_even_row }
+  Frame { left: 66, top, right: @width - 126, bottom: card_height - 52 }
 }
 
-fn whole_card(whole: Part, cutoff_axis: Axis, place: Place) -> Html {
+fn whole_card(whole: Part, break_even: Grade?, cutoff_axis: Axis, place: Place) -> Html {
+  proved require reaches(cutoff_axis, break_even)
+
   claim panel.draw called
   claim before panel.draw(plotted, _) { plot.draws(plotted, whole.curve) }
   claim before card(name, _, _, _) { name == whole.name }
 
-  drawing = panel.draw(Plot(whole.curve, cutoff_axis, [], 0), place.frame())
-  card(whole.name, [describe_rock(whole)], drawing, place)
+  // The break-even grade is marked just when there is one, on the very axes that are drawn.
+  claim if break_even is not none { panel.mark_break_even called }
+  claim before panel.mark_break_even(shown, frame, grade) {
+    last panel.draw(shown, frame) returned _
+      and break_even == grade
+      and plot.is_exact_at(shown.points, whole.curve, grade)
+  }
+
+  marks: List<Grade> = if break_even is some(grade) { [grade] } else { [] }
+  plotted = Plot(whole.curve, cutoff_axis, marks, 0)
+  frame = place.frame(break_even)
+
+  var drawing: List<Html> = [panel.draw(plotted, frame)]
+  if break_even is some(grade) { drawing.push(panel.mark_break_even(plotted, frame, grade)) }
+  card(whole.name, [describe_rock(whole)], Html.join(drawing), place)
 }
 
-fn phase_card(phase: Part, demand: Demand, cutoff_axis: Axis, place: Place) -> Html {
-  proved require has_room_for_mark(cutoff_axis, phase, demand)
+fn phase_card(
+  phase: Part,
+  demand: Demand,
+  break_even: Grade?,
+  cutoff_axis: Axis,
+  place: Place,
+) -> Html {
+  proved require has_room_for_mark(cutoff_axis, phase, demand, break_even)
+  proved require reaches(cutoff_axis, break_even)
 
   claim panel.draw called and panel.mark_demand called
   claim before panel.draw(shown, _) { plot.draws(shown, phase.curve) }
@@ -160,25 +201,42 @@ fn phase_card(phase: Part, demand: Demand, cutoff_axis: Axis, place: Place) -> H
   claim before panel.mark_cutoff(shown, frame, _, _) { last panel.draw(shown, frame) returned _ }
   claim before panel.mark_shortfall(shown, frame, _, _) { last panel.draw(shown, frame) returned _ }
 
+  // The break-even grade is marked just when there is one.
+  claim if break_even is not none { panel.mark_break_even called }
+  claim before panel.mark_break_even(shown, frame, grade) {
+    last panel.draw(shown, frame) returned _
+      and break_even == grade
+      and plot.is_exact_at(shown.points, phase.curve, grade)
+  }
+
   // A phase is marked with its cutoff or with its shortfall, and never with both.
   claim panel.mark_cutoff called or panel.mark_shortfall called
   claim before panel.mark_cutoff(shown, _, marked, figures) {
-    mill.supply(phase.curve, demand, none) == :fills(marked)
+    mill.supply(phase.curve, demand, break_even) == :fills(marked)
       and figures == phase.curve.at(marked)
       and plot.is_exact_at(shown.points, phase.curve, marked)
   }
 
   claim before panel.mark_shortfall(_, _, tonnes, lacking) {
-    tonnes == demand and mill.supply(phase.curve, demand, none) == :short(lacking)
+    tonnes == demand and mill.supply(phase.curve, demand, break_even) == :short(lacking)
   }
 
-  supply = mill.supply(phase.curve, demand, none)
-  marks: List<Grade> = if supply is :fills(cutoff) { [cutoff] } else { [] }
+  // The ore and waste that are stated are those of the blocks that are sent to the mill.
+  claim if break_even is not none { describe_split called }
+  claim before describe_split(figures) {
+    figures == phase.curve.at(mill.supply(phase.curve, demand, break_even).lowest_sent(break_even))
+  }
+
+  supply = mill.supply(phase.curve, demand, break_even)
+  var marks: List<Grade> = if supply is :fills(cutoff) { [cutoff] } else { [] }
+  if break_even is some(grade) { marks.push(grade) }
   plotted = Plot(phase.curve, cutoff_axis, marks, demand * rock.grams_per_tonne)
-  frame = place.frame()
+  frame = place.frame(break_even)
 
   var lines: List<Text> = [describe_rock(phase)]
   var drawing: List<Html> = [panel.draw(plotted, frame), panel.mark_demand(plotted, frame, demand)]
+  if break_even is some(grade) { drawing.push(panel.mark_break_even(plotted, frame, grade)) }
+
   needed = "{demand.with_commas()} t"
   match supply {
     :fills(cutoff) => {
@@ -190,9 +248,14 @@ fn phase_card(phase: Part, demand: Demand, cutoff_axis: Axis, place: Place) -> H
       drawing.push(panel.mark_cutoff(plotted, frame, cutoff, split))
     }
     :short(shortfall) => {
-      lines.push(
-        "The mill needs {needed}, and is {shortfall.with_commas()} t short even with no cutoff"
-      )
+      lacking = "The mill needs {needed}, and is {shortfall.with_commas()} t short"
+      if break_even is some(grade) {
+        lines.push("{lacking} at break-even, which gives")
+        lines.push(describe_split(phase.curve.at(grade)))
+      } else {
+        lines.push("{lacking} even with no cutoff")
+      }
+
       drawing.push(panel.mark_shortfall(plotted, frame, demand, shortfall))
     }
   }
@@ -225,8 +288,8 @@ fn heading(name: Str) -> Html {
 }
 
 fn describe_split(split: Split) -> Text {
-  average = split.average_grade else panic("a cutoff that fills the mill leaves some ore")
-  ore = "{split.ore.with_commas()} t of ore at {describe_average(average)}"
+  var ore = "{split.ore.with_commas()} t of ore"
+  if split.average_grade is some(average) { ore.add(" at {describe_average(average)}") }
   "{ore} ({describe_copper(split.copper)}) and {split.waste.with_commas()} t of waste"
 }
 

@@ -1,8 +1,13 @@
 import ./lettering
 
-fn chart_of(rows: Str, demand: Demand = 1, up_to: Grade? = none) -> Text {
+fn chart_of(
+  rows: Str,
+  demand: Demand = 1,
+  up_to: Grade? = none,
+  break_even: Grade? = none,
+) -> Text {
   deposit = Deposit.parse("volume,density,grade,phase\n{rows}")
-  draw(deposit, List.filled(deposit.phases.size, demand), up_to)
+  draw(deposit, List.filled(deposit.phases.size, demand), up_to, break_even)
 }
 
 test "there's a card for each phase, and one for them all" {
@@ -39,9 +44,20 @@ test "a phase that can't fill the mill is labeled with its shortfall" {
   expect svg.contains(">Shortfall 1,500 t<") and not svg.contains("<circle")
 }
 
+test "a phase that's short at break-even says what it has there" {
+  rows = "1000,2,0.4,A\n500,2,0.1,A"
+  svg = chart_of(rows, 2500, break_even: 0.2)
+  expect svg.contains("The mill needs 2,500 t, and is 500 t short at break-even, which gives")
+  expect svg.contains(">2,000 t of ore at 0.400% Cu (8 t of copper) and 1,000 t of waste<")
+  expect chart_of(rows, 2500, break_even: 0.5)
+    .contains(">0 t of ore (0 t of copper) and 3,000 t of waste<")
+}
+
+expect not chart_of("1,2,1,A\n0,1,0,B").lower_ascii().contains("break-even")
+
 test "the axis reaches a mark that's beyond where it would end" {
   phases = Deposit.parse("volume,density,grade,phase\n1000,2,0.4,A\n1,2,9,A").phases
-  expect shared_axis(phases, [2], each(none, 0.5)).top() >= 9_000_000
+  expect shared_axis(phases, [2], each(none, 0.5), none).top() >= 9_000_000
 }
 
 // Any two blocks that a table may have, from those that weigh nothing to the heaviest.
@@ -52,9 +68,10 @@ test "any table can be drawn" (
   second: (Volume, Grade),
   demand: Demand,
   up_to: Grade?,
+  break_even: Grade?,
 ) {
   rows = "{first.0},25,{first.1},A\n{second.0},1,{second.1},{each("A", "B")}"
-  svg = chart_of(rows, demand, up_to)
+  svg = chart_of(rows, demand, up_to, break_even)
   expect not svg.contains("NaN") and not svg.contains("inf")
   expect not svg.contains("='-") and not svg.contains("=\"-") and not svg.contains("V-")
   expect lettering.faults(svg) == []
@@ -64,7 +81,8 @@ test "any table can be drawn" (
 test "the longest sentences fit a narrow card" {
   rows = "1000000000,25,100,A\n".repeat(20) + "1000000000,25,99.999999,A\n".repeat(20)
   demand = each(rock.max_tonnes / 2, rock.max_tonnes)
-  expect lettering.faults(chart_of("{rows}0,1,0,B", demand)) == []
+  break_even: Grade? = each(none, 99.999999, 100)
+  expect lettering.faults(chart_of("{rows}0,1,0,B", demand, break_even: break_even)) == []
 }
 
 test "the longest tick labels fit a narrow card" {
@@ -75,6 +93,14 @@ test "the longest tick labels fit a narrow card" {
 test "a cutoff's label is clear of the axes' headings, wherever it is" {
   grade = Measure.units(each(0..=20) * 4_999_999)
   expect lettering.faults(chart_of("1,2,{grade},A\n0,1,0,B", up_to: 100)) == []
+}
+
+test "the break-even label is clear of the cutoff's and the shortfall's, however near" {
+  cutoff = each(0..=20) * 4_999_999
+  break_even = Measure.units(max(cutoff - each(0, 1, 2_000_001, 15_000_001), 0))
+  svg = chart_of("1,2,{Measure.units(cutoff)},A\n0,1,0,B", up_to: 100, break_even: break_even)
+  expect svg.count(">Cutoff {rock.plain(Measure.units(cutoff))}%<") == 1
+  expect svg.count(">Shortfall 1 t<") == 1 and lettering.faults(svg) == []
 }
 
 test "a name in wide letters fits a narrow card" {
@@ -105,4 +131,10 @@ test "each curve has a color of its own, which its axis shares" {
   }
 
   expect colors.size == Series.all.size
+}
+
+test "the break-even line has a color of its own, and dashes that the cutoff's doesn't" {
+  svg = chart_of("1,2,1,A", break_even: 1)
+  (_, some(rest)) = svg.cut_text(".break-even line \{ stroke: ") else panic("it has no color")
+  expect svg.count(rest.cut(';').0) == 1 and rest.cut('}').0.contains("stroke-dasharray")
 }

@@ -32,13 +32,13 @@ table widths(letter: Char) -> (Int, Int) {
   else                                   => (944, 944)
 }
 
-// Each selector of the style sheet, with the value of each property that it sets.
+// Each selector of the style sheets, with the value of each property that it sets.
 type Styles = Map<Text, Map<Text, Text>>
 
 fn read_styles(svg: Str) -> Styles {
-  (_, some(rest)) = svg.cut_text("<style>") else panic("the chart has no style sheet")
+  sheets = svg.split_text("<style>").list()[1..].map(rest => rest.cut_text("</style>").0).join("")
   var styles = Map<Text, Map<Text, Text>>()
-  for rule in rest.cut_text("</style>").0.split('}') {
+  for rule in sheets.split('}') {
     (selectors, some(body)) = rule.cut('{') else continue
     for selector in selectors.split(',') {
       edit properties = styles.get_or_insert(selector.trim(), Map())

@@ -19,7 +19,8 @@ data Options {
 }
 
 type Command =
-  | chart(blocks: cli.FileOrDash, MillOptions, ChartOptions)  // draw the curves as SVG
+  // draw the curves as SVG
+  | chart(blocks: cli.FileOrDash, MillOptions, BreakEvenOptions, ChartOptions)
   // list what each phase sends to the mill, as CSV
   | plan(blocks: cli.FileOrDash, MillOptions, BreakEvenOptions)
   | sweep(blocks: cli.FileOrDash, SweepOptions)  // list ore, waste, grade and copper as CSV
@@ -158,10 +159,11 @@ spec fn is_break_even(found: Grade?, given: BreakEvenOptions) -> Bool {
 }
 
 fn run(options: Options) {
-  claim before chart.draw(drawn, demands, up_to) {
-    options.command is :chart(_, needs, asked)
+  claim before chart.draw(drawn, demands, up_to, break_even) {
+    options.command is :chart(_, needs, money, asked)
       and follows_options(demands, drawn, needs)
       and up_to == asked.up_to
+      and is_break_even(break_even, money)
   }
 
   claim before plan.write(planned, demands, break_even, _, _) {
@@ -172,9 +174,10 @@ fn run(options: Options) {
 
   out = options.out?.path()
   match options.command {
-    :chart(blocks, needs, settings) => {
+    :chart(blocks, needs, money, settings) => {
+      break_even = break_even_of(money)
       (deposit, _) = read_table(blocks.path(), out)
-      svg = chart.draw(deposit, demands_of(deposit, needs), settings.up_to)
+      svg = chart.draw(deposit, demands_of(deposit, needs), settings.up_to, break_even)
       io.save_or_print(out, add => add(svg))
     }
     :plan(blocks, needs, money) => {

@@ -222,8 +222,9 @@ test "the break-even grade is given in one whole form, and is at most 100" with 
       "the break-even grade is above 100%, so no rock would pay",
     ),
   )
+  command = each("plan", "chart")
   with_tool(() => {
-    expect run_command("plan - --mill 1500 {options} -o old", input: two_phases)
+    expect run_command("{command} - --mill 1500 {options} -o old", input: two_phases)
       == refused(2, message)
     expect read_file("old") == "old"
   })
@@ -237,7 +238,7 @@ test "each option of the break-even grade is taken up to its limits, and no furt
     ("--recovery", "--price 4 --cost 15", "1.000001 100", "0.88 1 100.000001 88.0000001"),
     ("--cost", "--price 100 --recovery 88", "0 10000", "-0.000001 10000.000001 0.0000001"),
   )
-  command = "plan in --mill 1 {others} {option}"
+  command = "{each("plan", "chart")} in --mill 1 {others} {option}"
   with_tool(() => {
     for value in taken.words() { expect run_command("{command} {value}").exit_code == 0 }
     for value in past.words() {
@@ -513,6 +514,25 @@ test "the options reach the picture" with scenarios {
       Phase { name: "F2", blocks: [block(337.5, 0.5)] },
     ]
     picture.check_chart(svg, phases, [4000, 300], 7)
+  })
+}
+
+test "a price marks the break-even grade on every card, and leaves a phase short" with scenarios {
+  phases = [
+    Phase {
+      name: "Fase 1",
+      blocks: [block(1000, 1.2), block(1000, 0.6), block(1000, 0.3), block(1000, 0)],
+    },
+    Phase { name: "Fase 2", blocks: [block(500, 0.8), block(500, 0.2), block(2000, 0.05)] },
+  ]
+  options = each(prices, "--break-even 0.193293")
+  with_tool(() => {
+    expect run_command("chart - --mill 1500 {options} -o chart.svg", input: two_phases)
+      == CommandResult {}
+    svg = read_file("chart.svg") else panic("the chart wasn't saved")
+    expect svg.count(">Break-even 0.193293%<") == 3
+    expect svg.count(">Cutoff 0.6%<") == 1 and svg.count(">Shortfall 500 t<") == 1
+    picture.check_chart(svg, phases, [1500, 1500], none, 0.193293)
   })
 }
 

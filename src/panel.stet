@@ -117,8 +117,7 @@ fn staircase(series: Series, plot: Plot, frame: Frame) -> Text {
 // Marks the highest cutoff that fills the mill, with a dot where it crosses each curve.
 pub fn mark_cutoff(plot: Plot, frame: Frame, cutoff: Grade, split: Split) -> Html {
   x = pixels(frame.x(plot.cutoff_axis, cutoff.units))
-  along = plot.cutoff_axis.fraction(cutoff.units)
-  anchor = if along < 0.2 { "start" } else if along > 0.8 { "end" } else { "middle" }
+  anchor = anchor_at(plot.cutoff_axis, cutoff)
   var parts: List<Html> = [
     "<g class='cutoff'><line x1='{x}' x2='{x}' y1='{frame.top - 8}' y2='{frame.bottom}'/>",
     "<text class='{anchor}' x='{x}' y='{frame.top - 14}'>Cutoff {rock.plain(cutoff)}%</text></g>\n",
@@ -132,12 +131,33 @@ pub fn mark_cutoff(plot: Plot, frame: Frame, cutoff: Grade, split: Split) -> Htm
   Html.join(parts)
 }
 
+// The room that the break-even label needs above a frame, in pixels. It has a row to itself, above
+// that of the cutoff or the shortfall, so they can't meet however near the lines are.
+pub const break_even_row = 16
+
+pub fn mark_break_even(plot: Plot, frame: Frame, grade: Grade) -> Html {
+  x = pixels(frame.x(plot.cutoff_axis, grade.units))
+  anchor = anchor_at(plot.cutoff_axis, grade)
+  y = frame.top - 14 - break_even_row
+  """
+    <g class="break-even"><line x1="{x}" x2="{x}" y1="{frame.top - 8}" y2="{frame.bottom}"/>
+    <text class="{anchor}" x="{x}" y="{y}">Break-even {rock.plain(grade)}%</text></g>
+
+    """
+}
+
+// Keeps the label of a vertical line between the sides of the frame.
+fn anchor_at(cutoff_axis: Axis, grade: Grade) -> Str {
+  along = cutoff_axis.fraction(grade.units)
+  if along < 0.2 { "start" } else if along > 0.8 { "end" } else { "middle" }
+}
+
 pub fn mark_demand(plot: Plot, frame: Frame, demand: Demand) -> Html {
   y = pixels(frame.y(plot.ore_axis, demand * grams_per_tonne))
   "<g class='demand'><line x1='{frame.left}' x2='{frame.right}' y1='{y}' y2='{y}'/></g>\n"
 }
 
-// Shades the gap between all of a phase's rock and the mill's demand.
+// Shades the gap between what a phase sends to the mill and the mill's demand.
 pub fn mark_shortfall(plot: Plot, frame: Frame, demand: Demand, shortfall: Int) -> Html {
   top = frame.y(plot.ore_axis, demand * grams_per_tonne)
   bottom = frame.y(plot.ore_axis, (demand - shortfall) * grams_per_tonne)

@@ -4,7 +4,7 @@ import ./chart
 import ./deposit { Deposit }
 import ./lettering
 import ./mill { Demand }
-import ./model { Figures, Mine, Share }
+import ./model { BreakEven, Figures, Mine, Share }
 import ./reading { Card, Chart, Scale }
 import ./rock { Block, Grade, Measure }
 import ./samples { block }
@@ -89,7 +89,7 @@ fn check_curves(card: Card, blocks: [Block]) {
   }
 }
 
-fn check_mill(card: Card, blocks: [Block], demand: Demand) {
+fn check_mill(card: Card, blocks: [Block], demand: Demand, break_even: Int?) {
   across = card.cutoff_scale()
   ore = card.trace("Ore").scale
   line = card.only("line", "demand")
@@ -98,15 +98,21 @@ fn check_mill(card: Card, blocks: [Block], demand: Demand) {
 
   all = model.figures_at(blocks, 0)
   var numbers = summary(all) + [demand * 1_000_000]
-  if model.highest_cutoff(blocks, demand) is some(cutoff) {
+  if model.highest_cutoff(model.worth_milling(blocks, break_even), demand) is some(cutoff) {
     figures = model.figures_at(blocks, cutoff)
     check_cutoff(card, cutoff, figures)
     expect not card.elements.any(element => element.group == "short")
     numbers += [cutoff] + summary(figures) + [figures.waste * 1_000_000]
   } else {
-    check_shortfall(card, all.ore, demand)
+    sent = model.figures_at(blocks, break_even else 0)
+    check_shortfall(card, sent.ore, demand)
     expect not card.elements.any(element => element.group == "cutoff" or element.tag == "circle")
-    numbers.push((demand - all.ore) * 1_000_000)
+    numbers.push((demand - sent.ore) * 1_000_000)
+    if break_even is not none {
+      // With no ore there's no average, but the tonnes of ore and of copper are still given.
+      numbers += if sent.average_grade is none { [0, 0] } else { summary(sent) }
+      numbers.push(sent.waste * 1_000_000)
+    }
   }
 
   expect card.stated_numbers() == numbers
@@ -131,6 +137,22 @@ fn check_cutoff(card: Card, cutoff: Int, figures: Figures) {
   }
 }
 
+fn check_break_even(card: Card, break_even: Int?) {
+  grade = break_even else {
+    expect not card.elements.any(element => element.group == "break-even")
+    return
+  }
+
+  line = card.only("line", "break-even")
+  x = line.number("x1")
+  expect card.cutoff_scale().shows(x, F64(grade)) and line.number("x2") == x
+  ore = card.trace("Ore").scale
+  expect line.number("y1") <= ore.last().pixel and line.number("y2") == ore.first().pixel
+  label = card.only("text", "break-even")
+  expect label.text == "Break-even {"{Measure.units(grade)}".without_trailing_zeros()}%"
+  expect label.number("x") == x
+}
+
 fn check_shortfall(card: Card, tonnes: Int, demand: Demand) {
   expect card.only("text", "short").text == "Shortfall {(demand - tonnes).with_commas()} t"
   ore = card.trace("Ore").scale
@@ -153,7 +175,13 @@ fn summary(figures: Figures) -> List<Int> {
   ]
 }
 
-pub fn check_chart(svg: Str, phases: [Phase], demands: [Demand], up_to: Grade?) {
+pub fn check_chart(
+  svg: Str,
+  phases: [Phase],
+  demands: [Demand],
+  up_to: Grade?,
+  break_even: Grade? = none,
+) {
   Chart { legend, cards } = reading.read_chart(svg)
   var parts = copy phases
   if phases.size > 1 { parts.insert(0, model.all_phases(phases)) }
@@ -165,9 +193,13 @@ pub fn check_chart(svg: Str, phases: [Phase], demands: [Demand], up_to: Grade?) 
     expect card.cutoff_scale().ticks.map(tick => tick.value) == cutoffs
     check_axes(card, legend)
     check_curves(card, parts[at].blocks)
+    check_break_even(card, break_even?.units)
   }
 
-  for at, card in cards.last_items(phases.size) { check_mill(card, phases[at].blocks, demands[at]) }
+  for at, card in cards.last_items(phases.size) {
+    check_mill(card, phases[at].blocks, demands[at], break_even?.units)
+  }
+
   if phases.size > 1 {
     expect cards[0].stated_numbers() == summary(model.figures_at(parts[0].blocks, 0))
     expect cards[0].elements.all(element => element.group is not "demand" | "cutoff" | "short")
@@ -175,6 +207,7 @@ pub fn check_chart(svg: Str, phases: [Phase], demands: [Demand], up_to: Grade?) 
 
   expect legend.get("Ore that fills the mill") == "demand"
   expect legend.get("Highest cutoff that fills it") == "cutoff"
+  expect (legend.get("Break-even grade") == "break-even") == (break_even is not none)
 
   end = cutoffs[cutoffs.size - 1].round().to_int() else panic("a grade fits")
   expect (up_to?.units else 0) <= end <= 100_000_000
@@ -186,15 +219,38 @@ pub fn check_chart(svg: Str, phases: [Phase], demands: [Demand], up_to: Grade?) 
   }
 }
 
-fn draw_and_check(phases: [Phase], demands: [Demand], up_to: Grade? = none) -> Chart {
-  svg = chart.draw(Deposit.parse(model.table_of(phases)), demands, up_to)
-  check_chart(svg, phases, demands, up_to)
+fn draw_and_check(
+  phases: [Phase],
+  demands: [Demand],
+  up_to: Grade? = none,
+  break_even: Grade? = none,
+) -> Chart {
+  svg = chart.draw(Deposit.parse(model.table_of(phases)), demands, up_to, break_even)
+  check_chart(svg, phases, demands, up_to, break_even)
   reading.read_chart(svg)
 }
 
 test "any mine's chart reads true" (mine: Mine, shares: [Share; 3], up_to: Grade?) {
   phases = mine.phases()
   _ = draw_and_check(phases, model.demands_of(phases, shares), up_to)
+}
+
+test "any mine's chart reads true with a break-even grade" (
+  mine: Mine,
+  shares: [Share; 3],
+  up_to: Grade?,
+  break_even: BreakEven,
+) {
+  phases = mine.phases()
+  _ = draw_and_check(phases, model.demands_of(phases, shares), up_to, break_even.grade())
+}
+
+test "the axis reaches the break-even grade, beyond --up-to and beyond all the rock" {
+  phases = [
+    Phase { name: "A", blocks: [block(700, 0.1), block(300, 0.412345)] },
+    Phase { name: "B", blocks: [block(50, 0)] },
+  ]
+  _ = draw_and_check(phases, [400, 50], each(none, 0, 0.2), each(0, 0.412345, 7.654321, 100))
 }
 
 test "a card is headed with its phase's whole name" (length: u8) {
