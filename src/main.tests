@@ -6,8 +6,9 @@ import server/scenarios {
 }
 import ./block_table { Phase }
 import ./lettering
-import ./model { BreakEven, Mine }
+import ./model { BreakEven, Mine, Share }
 import ./picture
+import ./reading
 import ./samples { block }
 
 const blocks = """
@@ -533,6 +534,45 @@ test "a price marks the break-even grade on every card, and leaves a phase short
     expect svg.count(">Break-even 0.193293%<") == 3
     expect svg.count(">Cutoff 0.6%<") == 1 and svg.count(">Shortfall 500 t<") == 1
     picture.check_chart(svg, phases, [1500, 1500], none, 0.193293)
+  })
+}
+
+test "the plan and the chart give each phase the same cutoff, tonnes and shortfall" (
+  mine: Mine,
+  shares: [Share; 3],
+  break_even: BreakEven?,
+) with scenarios {
+  phases = mine.phases()
+  input = model.table_of(phases)
+  var options = break_even.map(drawn => "--break-even {drawn.grade()}") else ""
+  for at, demand in model.demands_of(phases, shares) {
+    options.add(" --mill-for {phases[at].name}={demand}")
+  }
+
+  with_tool(() => {
+    rows = csv.rows(run_command("plan - {options}", input: input).stdout, ',')
+    cards = reading.read_chart(run_command("chart - {options}", input: input).stdout).cards
+    expect rows.size == 2 + phases.size
+    for at, card in cards.last_items(phases.size) {
+      [name, demand, _, cutoff, ore, waste, total, shortfall, ..] =
+        rows[2 + at] else panic("a row is too short")
+      texts = card.elements.map(element => element.text.replace(",", ""))
+      expect card.name == name and texts.any(text => text.starts_with("The mill needs {demand} t "))
+      expect texts.has("Cutoff {cutoff}%") == (shortfall == "0")
+      expect texts.has("Shortfall {shortfall} t") == cutoff.is_empty()
+
+      // With no break-even grade, a short phase's card has just the figures for all of its rock.
+      if break_even is none and cutoff.is_empty() {
+        expect ore == total and waste == "0"
+        expect texts.any(
+          text => text.starts_with("{ore} t of rock") or (ore, text) == ("0", "No rock")
+        )
+      } else {
+        expect texts.any(
+          text => text.starts_with("{ore} t of ore") and text.ends_with(" {waste} t of waste")
+        )
+      }
+    }
   })
 }
 

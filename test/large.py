@@ -1,6 +1,7 @@
 #!/usr/bin/env python3
-"""Runs a million blocks through both commands, and checks them against sums worked out here."""
+"""Runs a million blocks through each command, and checks them against sums worked out here."""
 import csv
+import math
 import os
 import random
 import subprocess
@@ -52,13 +53,18 @@ for row in rows:
     else:
         assert row["average_grade_pct"] == "", row
 
-chart = run("chart", "blocks.csv", "--mill", str(DEMAND))
-assert len(chart) < 500_000
-cards = {
-    card.find(f"{SVG}text/{SVG}title").text: card
-    for card in xml.fromstring(chart)
-    if card.find(f"{SVG}rect[@class='card']") is not None
-}
+
+def chart_cards(*options):
+    chart = run("chart", "blocks.csv", *options)
+    assert len(chart) < 500_000
+    return {
+        card.find(f"{SVG}text/{SVG}title").text: card
+        for card in xml.fromstring(chart)
+        if card.find(f"{SVG}rect[@class='card']") is not None
+    }
+
+
+cards = chart_cards("--mill", str(DEMAND))
 assert set(cards) == set(rock)
 
 
@@ -73,3 +79,47 @@ for phase in "Norte", "Cañón <2> & 3":
 
 assert label("Sur", "short") == f"Shortfall {DEMAND - tonnes('Sur', 0):,} t"
 assert label("Sur", "cutoff") is None
+
+# At these prices, only Norte has enough rock that pays. Cañón had a cutoff above, and loses it.
+options = ["--mill", str(DEMAND), "--price", "3.1", "--recovery", "86.5", "--cost", "24.75"]
+exact = Fraction("24.75") * 10000 / (Fraction("3.1") * Fraction("2204.62") * Fraction("86.5"))
+break_even = Fraction(math.ceil(exact * 10**6), 10**6)
+paying = {phase: tonnes(phase, exact * 1000) for phase in rock}
+
+highest = max(grade for grade in rock["Norte"] if tonnes("Norte", grade) >= DEMAND)
+sent = {"Norte": ore("Norte", highest)}
+shortfalls = {"Norte": 0}
+for phase in "Cañón <2> & 3", "Sur":
+    sent[phase] = ore(phase, exact * 1000)
+    shortfalls[phase] = DEMAND - paying[phase]
+sent["All phases"] = sum(map(Counter, sent.values()), Counter())
+shortfalls["All phases"] = sum(shortfalls.values())
+
+rows = list(csv.DictReader(run("plan", "blocks.csv", *options).splitlines()))
+assert [row["phase"] for row in rows] == ["All phases", "Cañón <2> & 3", "Norte", "Sur"]
+cards = chart_cards(*options)
+for row in rows:
+    phase = row.pop("phase")
+    weight = sum(sent[phase].values())
+    metal = sum(grade * kilograms for grade, kilograms in sent[phase].items())
+    milled, total = weight // 1000, tonnes(phase, 0)
+    assert {heading: Fraction(cell) if cell else None for heading, cell in row.items()} == {
+        "demand_t": DEMAND * (3 if phase == "All phases" else 1),
+        "break_even_pct": break_even,
+        "cutoff_pct": Fraction(highest, 1000) if phase == "Norte" else None,
+        "ore_t": milled,
+        "waste_t": total - milled,
+        "total_t": total,
+        "shortfall_t": shortfalls[phase],
+        "low_grade_t": paying[phase] - milled,
+        "average_grade_pct": Fraction(metal * 1000 // weight, 10**6),
+        "copper_t": Fraction(metal // 100, 10**6),
+        "strip_ratio": Fraction(((total - milled) * 200 // milled + 1) // 2, 100),
+    }, row
+
+    assert label(phase, "break-even") == f"Break-even {row['break_even_pct']}%"
+    marks = label(phase, "cutoff"), label(phase, "short")
+    if phase == "Norte":
+        assert marks == (f"Cutoff {row['cutoff_pct']}%", None)
+    elif phase != "All phases":
+        assert marks == (None, f"Shortfall {shortfalls[phase]:,} t")
