@@ -3,20 +3,24 @@ import ./block_table { Notation }
 import ./curve { Pile, Split }
 import ./deposit { Deposit, Part }
 import ./mill { Demand }
-import ./rock { Grade, Measure, Tonnes }
+import ./rock { Grade, Measure, Tonnes, ore_grams, ore_metal, total_grams }
 import ./sheet { Sheet }
 
 // The sum of the demands of very many phases may not fit in an Int.
-data Row {
+type Row {
   name: Text,
   demand: i128,
   break_even: Grade?,
   cutoff: Grade?,
-  split: Split,  // Its ore is the blocks that are sent to the mill.
+  sent: Pile,  // The blocks that go to the mill.
+  split: Split,
   total: Tonnes,
   shortfall: i128,
   low_grade: Tonnes?,  // The waste that's worth stockpiling.
 }
+  // Ore and waste add up to the total, and the low-grade rock is part of the waste.
+  claim @split.ore + @split.waste == @total
+  claim if @low_grade is some(tonnes) { tonnes <= @split.waste }
 
 const headings: List<Text> = [
   "phase", "demand_t", "break_even_pct", "cutoff_pct", "ore_t", "waste_t", "total_t", "shortfall_t",
@@ -35,54 +39,97 @@ pub fn write<E>(
 
   var sheet = Sheet(notation)
   add(sheet.header(headings))
-  add(sheet.row(whole_row(deposit, demands, break_even).cells(sheet)))
-  for at, phase in deposit.phases {
-    add(sheet.row(phase_row(phase, demands[at], break_even).cells(sheet)))
+  for row in rows_of(deposit, demands, break_even) { add(sheet.row(row.cells(sheet))) }
+}
+
+fn rows_of(deposit: Deposit, demands: [Demand], break_even: Grade?) -> List<Row> {
+  proved require demands.size == deposit.phases.size
+
+  // "All phases" comes first, and then each phase in order, with its own demand.
+  claim result.size == deposit.phases.size + 1
+  claim is_whole_row(result[0], deposit.whole, result[1..], break_even)
+  claim every at, phase in deposit.phases {
+    is_phase_row(result[at + 1], phase, demands[at], break_even)
   }
+
+  phases =
+    List.filled_by(demands.size, at => phase_row(deposit.phases[at], demands[at], break_even))
+  [whole_row(deposit.whole, phases, break_even)] + phases
 }
 
 fn phase_row(phase: Part, demand: Demand, break_even: Grade?) -> Row {
+  claim is_phase_row(result, phase, demand, break_even)
+
   supply = mill.supply(phase.curve, demand, break_even)
-  split = phase.curve.at(supply.lowest_sent(break_even))
-  Row {
-    name: phase.name,
-    demand,
-    break_even,
-    cutoff: supply.cutoff(),
-    split,
-    total: phase.curve.total(),
-    shortfall: supply.shortfall(),
-    low_grade: low_grade(phase, split, break_even),
-  }
+  sent = phase.curve.ore(supply.lowest_sent(break_even))
+  Row(phase, demand, break_even, supply.cutoff(), sent, supply.shortfall())
 }
 
 // Each phase decides which of its blocks are sent. They're added up in grams, and rounded once.
-fn whole_row(deposit: Deposit, demands: [Demand], break_even: Grade?) -> Row {
-  var sent = Pile { grams: 0, metal: 0 }, demand: i128 = 0, shortfall: i128 = 0
-  for at, phase in deposit.phases {
-    supply = mill.supply(phase.curve, demands[at], break_even)
-    ore = phase.curve.ore(supply.lowest_sent(break_even))
-    sent = Pile { grams: sent.grams + ore.grams, metal: sent.metal + ore.metal }
-    demand += demands[at]
-    shortfall += supply.shortfall()
-  }
+fn whole_row(whole: Part, phases: [Row], break_even: Grade?) -> Row {
+  claim is_whole_row(result, whole, phases, break_even)
 
-  total = deposit.whole.curve.total()
-  split = sent.split(total)
-  Row {
-    name: deposit.whole.name,
-    demand,
-    break_even,
-    cutoff: none,
-    split,
-    total,
-    shortfall,
-    low_grade: low_grade(deposit.whole, split, break_even),
-  }
+  sent = Pile { grams: phases.sum(row => row.sent.grams), metal: phases.sum(row => row.sent.metal) }
+  demand = phases.sum(row => row.demand)
+  Row(whole, demand, break_even, none, sent, phases.sum(row => row.shortfall))
 }
 
-fn low_grade(part: Part, sent: Split, break_even: Grade?) -> Tonnes? {
-  part.curve.at(try break_even).ore - sent.ore
+fn Row.new(
+  part: Part,
+  demand: i128,
+  break_even: Grade?,
+  cutoff: Grade?,
+  sent: Pile,
+  shortfall: i128,
+) -> Row {
+  total = part.curve.total()
+  split = sent.split(total)
+  low_grade = break_even.map(grade => part.curve.at(grade).ore - split.ore)
+  Row { name: part.name, demand, break_even, cutoff, sent, split, total, shortfall, low_grade }
+}
+
+// A phase's row has the same supply and the same split as its card on the chart.
+spec fn is_phase_row(row: Row, phase: Part, demand: Demand, break_even: Grade?) -> Bool {
+  (lowest, is_marked) = match mill.supply(phase.curve, demand, break_even) {
+    :fills(cutoff) => (cutoff, row.cutoff == cutoff and row.shortfall == 0)
+    :short(tonnes) => (break_even else 0, row.cutoff is none and row.shortfall == tonnes)
+  }
+
+  is_marked
+    and describes(row, phase, break_even)
+    and row.demand == demand
+    and row.split == phase.curve.at(lowest)
+    and row.sent.grams == ore_grams(phase.curve.blocks, lowest)
+    and row.sent.metal == ore_metal(phase.curve.blocks, lowest)
+}
+
+spec fn is_whole_row(row: Row, whole: Part, phases: [Row], break_even: Grade?) -> Bool {
+  grams = phases.sum(phase => phase.sent.grams)
+  metal = phases.sum(phase => phase.sent.metal)
+  describes(row, whole, break_even)
+    and row.cutoff is none
+    and row.demand == phases.sum(phase => phase.demand)
+    and row.shortfall == phases.sum(phase => phase.shortfall)
+    and row.split.ore == grams / 1_000_000
+    and row.split.copper == metal / 100_000_000
+    and if row.split.average_grade is some(average) {
+      grams > 0 and average.units == metal / grams
+    } else {
+      grams == 0
+    }
+}
+
+// The row has the part's own name and total. Its low-grade rock is what would pay, but isn't sent.
+spec fn describes(row: Row, part: Part, break_even: Grade?) -> Bool {
+  row.name == part.name
+    and row.total == total_grams(part.curve.blocks) / 1_000_000
+    and row.break_even == break_even
+    and if break_even is some(grade) {
+      row.low_grade is some(tonnes)
+        and row.split.ore + tonnes == ore_grams(part.curve.blocks, grade) / 1_000_000
+    } else {
+      row.low_grade is none
+    }
 }
 
 fn Row.cells(self, sheet: Sheet) -> List<Text> {
@@ -104,6 +151,11 @@ fn Row.cells(self, sheet: Sheet) -> List<Text> {
 
 // Tonnes of waste for each tonne of ore, to two places, or none if there's no ore.
 fn strip_ratio(split: Split) -> Measure? {
+  claim (result is none) == (split.ore == 0)
+  claim if result is some(ratio) {
+    ratio.units == (200 * split.waste + split.ore) / (2 * split.ore) * 10_000
+  }
+
   hundredths = try split.waste.mul_div(100, split.ore, :half_up)
   Measure.units(hundredths * 10_000)
 }
