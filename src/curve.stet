@@ -146,7 +146,7 @@ proof fn ore_is_bounded(blocks: [Block], cutoff: Grade) {
 }
 
 // The rock that a higher cutoff gives up is no richer than that cutoff.
-proof fn lost_ore_is_poorer(blocks: [Block], low: Grade, high: Grade) {
+pub proof fn lost_ore_is_poorer(blocks: [Block], low: Grade, high: Grade) {
   require low <= high
 
   spec lost = ore_grams(blocks, low) - ore_grams(blocks, high)

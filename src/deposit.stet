@@ -53,6 +53,14 @@ pub proof fn phases_add_up(deposit: Deposit, cutoff: Grade) {
   rounding_is_small(deposit.phases, cutoff)
 }
 
+// In grams, nothing is dropped.
+pub proof fn ore_adds_up(deposit: Deposit, cutoff: Grade) {
+  claim ore_grams(deposit.whole.curve.blocks, cutoff)
+    == deposit.phases.sum(phase => ore_grams(phase.curve.blocks, cutoff))
+
+  ore_of_parts(deposit.phases, cutoff)
+}
+
 spec fn ore_tonnes(parts: [Part], cutoff: Grade) -> Int {
   parts.sum(part => ore_grams(part.curve.blocks, cutoff) / 1_000_000)
 }
@@ -75,4 +83,11 @@ proof fn rounding_is_small(parts: [Part], cutoff: Grade) {
   claim 0 <= dropped <= parts.size * 999_999
 
   if parts.size > 0 { rounding_is_small(parts[..parts.size - 1], cutoff) }
+}
+
+proof fn ore_of_parts(parts: [Part], cutoff: Grade) {
+  claim ore_grams(blocks_of(parts), cutoff)
+    == parts.sum(part => ore_grams(part.curve.blocks, cutoff))
+
+  if parts.size > 0 { ore_of_parts(parts[..parts.size - 1], cutoff) }
 }

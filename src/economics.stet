@@ -1,4 +1,6 @@
 // The break-even grade, at which a tonne of rock just pays for its milling.
+import ./curve { Curve }
+import ./mill { Demand }
 import ./rock { Grade, Measure }
 
 // In US$ per pound of copper.
@@ -36,4 +38,15 @@ pub spec fn pays(economics: Economics, grade: Grade) -> Bool {
   // Each percentage counts in 10⁻⁸ of the whole, the pounds in 10⁻² and the dollars in 10⁻⁶.
   revenue = grade.units * economics.recovery.units * 220_462 * economics.price.units
   revenue >= economics.cost.units * 1_000_000_000_000_000_000
+}
+
+// Whether or not a phase fills the mill, no block that it sends there loses money.
+pub proof fn no_block_loses_money(economics: Economics, curve: Curve, demand: Demand) {
+  claim if economics.break_even() is some(least) {
+    every block in curve.blocks {
+      if block.grade >= mill.supply(curve, demand, least).lowest_sent(least) {
+        pays(economics, block.grade)
+      }
+    }
+  }
 }

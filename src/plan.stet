@@ -1,7 +1,7 @@
 // What each phase sends to the mill, as CSV.
 import ./block_table { Notation }
 import ./curve { Pile, Split }
-import ./deposit { Deposit, Part }
+import ./deposit { Deposit, Part, ore_adds_up }
 import ./mill { Demand }
 import ./rock { Grade, Measure, Tonnes, ore_grams, ore_metal, total_grams }
 import ./sheet { Sheet }
@@ -36,6 +36,9 @@ pub fn write<E>(
   add: fn([u8]) fails E,
 ) {
   require demands.size == deposit.phases.size
+  claim before rows_of(planned, tonnes, grade) {
+    planned == deposit and tonnes == demands and grade == break_even
+  }
 
   var sheet = Sheet(notation)
   add(sheet.header(headings))
@@ -54,19 +57,28 @@ fn rows_of(deposit: Deposit, demands: [Demand], break_even: Grade?) -> List<Row>
 
   phases =
     List.filled_by(demands.size, at => phase_row(deposit.phases[at], demands[at], break_even))
+  proof all_is_worth_milling(phases, deposit.phases, break_even)
+  proof ore_adds_up(deposit, break_even else 0)
   [whole_row(deposit.whole, phases, break_even)] + phases
 }
 
 fn phase_row(phase: Part, demand: Demand, break_even: Grade?) -> Row {
   claim is_phase_row(result, phase, demand, break_even)
+  claim is_worth_milling(result.sent.grams, phase, break_even)
 
   supply = mill.supply(phase.curve, demand, break_even)
   sent = phase.curve.ore(supply.lowest_sent(break_even))
+  proof curve.lost_ore_is_poorer(
+    phase.curve.blocks,
+    break_even else 0,
+    supply.lowest_sent(break_even),
+  )
   Row(phase, demand, break_even, supply.cutoff(), sent, supply.shortfall())
 }
 
 // Each phase decides which of its blocks are sent. They're added up in grams, and rounded once.
 fn whole_row(whole: Part, phases: [Row], break_even: Grade?) -> Row {
+  proved require is_worth_milling(phases.sum(row => row.sent.grams), whole, break_even)
   claim is_whole_row(result, whole, phases, break_even)
 
   sent = Pile { grams: phases.sum(row => row.sent.grams), metal: phases.sum(row => row.sent.metal) }
@@ -82,6 +94,9 @@ fn Row.new(
   sent: Pile,
   shortfall: i128,
 ) -> Row {
+  // No more is sent than is worth milling, so neither the waste nor the low-grade rock is negative.
+  proved require is_worth_milling(sent.grams, part, break_even)
+
   total = part.curve.total()
   split = sent.split(total)
   low_grade = break_even.map(grade => part.curve.at(grade).ore - split.ore)
@@ -130,6 +145,22 @@ spec fn describes(row: Row, part: Part, break_even: Grade?) -> Bool {
     } else {
       row.low_grade is none
     }
+}
+
+spec fn is_worth_milling(grams: Int, part: Part, break_even: Grade?) -> Bool {
+  grams <= ore_grams(part.curve.blocks, break_even else 0)
+}
+
+proof fn all_is_worth_milling(rows: [Row], parts: [Part], break_even: Grade?) {
+  require rows.size == parts.size
+  require every at, row in rows { is_worth_milling(row.sent.grams, parts[at], break_even) }
+  claim rows.sum(row => row.sent.grams)
+    <= parts.sum(part => ore_grams(part.curve.blocks, break_even else 0))
+
+  if rows.size > 0 {
+    last = rows.size - 1
+    all_is_worth_milling(rows[..last], parts[..last], break_even)
+  }
 }
 
 fn Row.cells(self, sheet: Sheet) -> List<Text> {
