@@ -74,7 +74,7 @@ pub fn Curve.ore(self, cutoff: Grade) -> Pile {
   claim result.grams == ore_grams(@blocks, cutoff) and result.metal == ore_metal(@blocks, cutoff)
 
   count = @blocks.partition_point(block => block.grade >= cutoff)
-  proof ore_comes_first(@blocks, cutoff, count)
+  proof ore_comes_first(@blocks, cutoff, count)  // The ore is exactly the first `count` blocks.
   @piles[count]
 }
 
@@ -146,7 +146,7 @@ proof fn ore_is_bounded(blocks: [Block], cutoff: Grade) {
 }
 
 // The rock that a higher cutoff gives up is no richer than that cutoff.
-pub proof fn lost_ore_is_poorer(blocks: [Block], low: Grade, high: Grade) {
+proof fn lost_ore_is_poorer(blocks: [Block], low: Grade, high: Grade) {
   require low <= high
 
   spec lost = ore_grams(blocks, low) - ore_grams(blocks, high)

@@ -68,11 +68,6 @@ fn phase_row(phase: Part, demand: Demand, break_even: Grade?) -> Row {
 
   supply = mill.supply(phase.curve, demand, break_even)
   sent = phase.curve.ore(supply.lowest_sent(break_even))
-  proof curve.lost_ore_is_poorer(
-    phase.curve.blocks,
-    break_even else 0,
-    supply.lowest_sent(break_even),
-  )
   Row(phase, demand, break_even, supply.cutoff(), sent, supply.shortfall())
 }
 
