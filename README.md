@@ -4,13 +4,32 @@ Charts how much ore remains, and how rich it is, as a copper mine raises its cut
 
     stet build -o tmp/orecurve
     tmp/orecurve chart examples/blocks.csv --mill 22000000 --mill-for "Phase 1=18000000" -o tmp/curves.svg
+    tmp/orecurve plan examples/blocks.csv --mill 22000000 --price 4 --recovery 88 --cost 15
     tmp/orecurve sweep examples/blocks.csv --step 0.25
 
 **chart** draws an SVG of ore tonnage, average grade and contained copper, for the whole mine and for each phase, on three axes whose ticks line up. Each phase is marked with the highest cutoff that still fills the mill, or else labeled with its shortfall. `--mill` is the tonnes of ore that fill the mill during a phase, and `--mill-for` sets that for one phase. The chart goes on until every phase is down to about 1% of its rock, or as far as `--up-to GRADE`.
 
+**plan** takes the same `--mill` and `--mill-for`, and lists what the whole mine and each phase send to the mill, as CSV that's written like the sweep's. A row has the demand, the break-even grade, the cutoff, the ore, waste and total tonnes, the shortfall, the low-grade rock, the ore's average grade and copper, and the strip ratio.
+- The cutoff is empty for a short phase and for "All phases".
+- `low_grade_t` is the waste that's worth stockpiling: the whole tonnes at or above break-even, less the ore. With no break-even grade, it and `break_even_pct` are empty.
+- `strip_ratio` is waste ÷ ore, to two places with halves going up. It's empty if the ore is 0 t.
+
 **sweep** lists ore, waste and total tonnes, average grade and copper at each cutoff, as CSV. It has semicolons and decimal commas if the table has semicolons, and otherwise commas and decimal points. It begins with a byte-order mark just when the table does, so that a spreadsheet keeps the accents. Options always take a decimal point.
 
-Both print unless they're given `-o FILE`, and read standard input if the table is `-`. The exit code is 1 for a bad table, 2 for a bad option or a file that can't be read, and 3 if the output can't be written. A closed pipe ends it quietly, with 141.
+All three print unless they're given `-o FILE`, and read standard input if the table is `-`. The exit code is 1 for a bad table, 2 for a bad option or a file that can't be read, and 3 if the output can't be written. A closed pipe ends it quietly, with 141.
+
+## The break-even grade
+`chart` and `plan` take either `--break-even GRADE`, from 0 to 100, or all three of these. Each may have six decimal places.
+
+| Option | Holds |
+|-|-|
+| `--price` | US$ per pound of copper, above 0 and at most 100 |
+| `--recovery` | percent, above 1 and at most 100, so write 88 and not 0.88 |
+| `--cost` | US$ per tonne milled, from 0 to 10,000 |
+
+The grade is then cost × 10000 ÷ (price × 2204.62 × recovery), rounded up to six places. One above 100 is refused.
+
+Poorer rock never counts toward filling the mill. A phase whose cutoff would be lower is short, and sends just its blocks at or above break-even. The chart marks the grade on every card.
 
 ## The table
 It's a CSV file in UTF-8, with these columns in any order. Other columns are ignored. The example's blocks are made up.
@@ -30,7 +49,7 @@ A table that's separated by semicolons takes decimal commas, as a Chilean spread
 But for those about names, the proofs start once the table has been read into phases of blocks. They stop where names, tonnes and grades become pixels and text. They cover every run that finishes.
 
 **The names**
-- Of the phases that a chart or a sweep is given, no two have names that differ only in case. Only the whole mine is called "All phases", in any case. Tidying a name's spaces, and which tables are refused, are only tested.
+- Of the phases that a chart, a plan or a sweep is given, no two have names that differ only in case. Only the whole mine is called "All phases", in any case. Tidying a name's spaces, and which tables are refused, are only tested.
 
 **The figures**
 - Ore and waste add up to the total, in whole tonnes, at every cutoff.
@@ -40,22 +59,35 @@ But for those about names, the proofs start once the table has been read into ph
 - A volume and a density are multiplied to the nearest gram. Reading them is only tested.
 
 **The mill**
-- Each phase is charted with its `--mill-for`, or with `--mill` if it has none. They're refused just when a phase has neither, or `--mill-for` names a phase twice or one that isn't there.
-- The cutoff that's found for a phase fills the mill, and no higher one does. If there's none, the shortfall is what the mill still lacks with every block sent to it.
+- Each phase is charted or planned with its `--mill-for`, or with `--mill` if it has none. They're refused just when a phase has neither, or `--mill-for` names a phase twice or one that isn't there.
+- The cutoff that's found for a phase fills the mill, and no higher one does. It's never below the break-even grade. If there's none, the shortfall is what the mill still lacks with every block at or above break-even sent to it, or every block at all if there's no such grade.
+
+**The break-even grade**
+- From a price, a recovery and a cost, it's the lowest grade of six places whose recovered copper pays for the milling. The chart and the plan are given that grade, or `--break-even`, or none if there's neither.
+- Options that are each in range are refused just when both forms are given, only some of the three are, or even pure copper would lose money. The ranges and the messages are only tested.
+- No block below the break-even grade is sent to the mill or counted toward filling it. With a price, no block that's sent loses money, at its grade as read to six places.
+
+**The plan's rows, before they become text**
+- "All phases" comes first, and then each phase with its own name and demand. A phase has the cutoff or the shortfall that its card is given, and the ore, waste, average grade and copper of exactly the blocks that it sends.
+- "All phases" has no cutoff, and the sums of the phases' demands and shortfalls. Its ore, average grade and copper are those of all the blocks that the phases send, rounded once.
+- In every row, ore and waste add up to the total. The low-grade rock is the whole tonnes at or above break-even less the ore, and is never more than the waste.
+- The function that works out a strip ratio rounds it to two places, with halves going up, and gives none just for 0 t of ore.
 
 **What the drawing code is given**
 - Each phase gets one card, with its own name, curve and demand, and either its cutoff or its shortfall. If there are several phases, "All phases" gets a card with its own curve.
-- Every card has the same axis of cutoffs, which reaches `--up-to` and every phase's mark.
-- A plot's points are on its curve, in order, and go to the end of that axis. They give the exact figures at 0, at each thousandth of the axis, and at the marked cutoff. Between those, a step may be drawn up to a thousandth of the axis early.
-- A plot's three vertical axes have the same number of ticks, and each reaches as high as its points. The axis of ore also reaches the mill's demand. The demand, the cutoff and the shortfall are marked on the same plot that's drawn.
+- Every card has the same axis of cutoffs, which reaches `--up-to`, the break-even grade and every phase's mark.
+- Every card is marked with the break-even grade, just when there is one. The ore and waste that a phase's card states are those of the blocks that it sends to the mill.
+- A plot's points are on its curve, in order, and go to the end of that axis. They give the exact figures at 0, at each thousandth of the axis, at the marked cutoff and at the break-even grade. Between those, a step may be drawn up to a thousandth of the axis early.
+- A plot's three vertical axes have the same number of ticks, and each reaches as high as its points. The axis of ore also reaches the mill's demand. The demand, the cutoff, the shortfall and the break-even grade are marked on the same plot that's drawn.
 
 ## What's only tested
 - **Reading the table** and grouping its blocks by phase. Generated tables, with different separators and orders of columns, have to give back every row, or name the line of the bad one. A generated name has to give the same chart however its spaces and accents are saved, and numbered phases have to come in order. A table of generated names has to be refused just when one changes case or is "All phases", and at that line.
 - **The SVG.** Tests read the finished chart as a person does, taking each scale from its labels and its unit. They compare the headings, the curves, the marks and the stated figures with a plain model, on generated mines.
-- **That no text on a card overlaps another or leaves the card,** on generated mines and with the longest figures. The tests don't render the picture. They measure each text by the SVG's style sheet and the widths of Helvetica and Arial, so they don't cover another font, or a long name in characters wider than W.
+- **That no text on a card overlaps another or leaves the card,** on generated mines, with the longest figures, and with the break-even grade on or near the cutoff. The tests don't render the picture. They measure each text by the SVG's style sheet and the widths of Helvetica and Arial, so they don't cover another font, or a long name in characters wider than W.
 - **The choice of axes:** that ticks are round, that little room is wasted, and where the chart ends by default.
-- **The sweep's CSV,** which has to equal the model's on generated mines and names, for each separator, with and without a byte-order mark.
+- **The CSV of the sweep and of the plan,** which has to equal the model's on generated mines and names, for each separator, with and without a byte-order mark.
+- **That the finished plan and chart agree** on each phase's cutoff, tonnes and shortfall, on generated mines.
 - **The command line and files:** reading the options, the exit codes, and that `--out` spares the table and is saved whole or not at all.
-- **Size.** A million blocks go through both commands. The sweep, and the chart's cutoffs and shortfall, are compared with sums that are worked out separately.
+- **Size.** A million blocks go through each command. The sweep, the plan, and the chart's cutoffs and shortfall, are compared with sums that are worked out separately.
 
 Overflow, indexes and the ranges of numbers are checked at run time wherever they aren't proved safe.
