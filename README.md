@@ -29,7 +29,7 @@ All three print unless they're given `-o FILE`, and read standard input if the t
 
 The grade is then cost × 10000 ÷ (price × 2204.62 × recovery), rounded up to six places. One above 100 is refused.
 
-Poorer rock never counts toward filling the mill. A phase whose cutoff would be lower is short, and sends just its blocks at or above break-even. The chart marks the grade on every card.
+Rock below the break-even grade never counts toward filling the mill. A phase whose cutoff would be lower is short, and sends just its blocks at or above break-even. The chart marks the grade on every card.
 
 ## The table
 It's a CSV file in UTF-8, with these columns in any order. Other columns are ignored. The example's blocks are made up.
