@@ -1,7 +1,7 @@
 // The break-even grade, at which a tonne of rock just pays for its milling.
 import ./curve { Curve }
 import ./mill { Demand }
-import ./rock { Grade, Measure }
+import ./rock { Grade, Measure, Step }
 
 // In US$ per pound of copper.
 pub type Price = Measure where 0 < it <= 100, "must be above 0 and at most 100 US$ per pound"
@@ -41,10 +41,10 @@ pub spec fn pays(economics: Economics, grade: Grade) -> Bool {
 }
 
 // Whether or not a phase fills the mill, no block that it sends there loses money.
-pub proof fn no_block_loses_money(economics: Economics, curve: Curve, demand: Demand) {
+pub proof fn no_block_loses_money(economics: Economics, curve: Curve, demand: Demand, step: Step?) {
   claim if economics.break_even() is some(least) {
     every block in curve.blocks {
-      if block.grade >= mill.supply(curve, demand, least).lowest_sent(least) {
+      if block.grade >= mill.supply(curve, demand, least, step).lowest_sent(least) {
         pays(economics, block.grade)
       }
     }

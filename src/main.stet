@@ -8,7 +8,7 @@ import ./deposit { Deposit }
 import ./economics { Cost, Economics, Price, Recovery }
 import ./mill { Demand, PhaseDemand }
 import ./plan
-import ./rock { Grade }
+import ./rock { Grade, Step }
 import ./sweep
 
 // Sweeps the cutoff grade over a table of blocks, which is a CSV file with the columns volume (m³),
@@ -22,7 +22,7 @@ type Command =
   // draw the curves as SVG
   | chart(blocks: cli.FileOrDash, MillOptions, BreakEvenOptions, ChartOptions)
   // list what each phase sends to the mill, as CSV
-  | plan(blocks: cli.FileOrDash, MillOptions, BreakEvenOptions)
+  | plan(blocks: cli.FileOrDash, MillOptions, BreakEvenOptions, CutoffOptions)
   | sweep(blocks: cli.FileOrDash, SweepOptions)  // list ore, waste, grade and copper as CSV
 
 data MillOptions {
@@ -37,12 +37,16 @@ data BreakEvenOptions {
   cost: Cost?,  // US$ per tonne milled
 }
 
+data CutoffOptions {
+  step: Step?,  // round each phase's cutoff down to a multiple of this, in percent copper
+}
+
 data ChartOptions {
   up_to: Grade?,  // how far to sweep the cutoff, instead of to where 1% of the rock is left
 }
 
 data SweepOptions {
-  step: sweep.Step = 0.1,  // how far apart the cutoffs are, in percent copper
+  step: Step = 0.1,  // how far apart the cutoffs are, in percent copper
 }
 
 Options is cli.Cli { out as "-o --out FILE", command as "COMMAND" }
@@ -58,6 +62,7 @@ BreakEvenOptions is cli.Cli {
   cost as "--cost DOLLARS"
 }
 
+CutoffOptions is cli.Cli { step as "--cutoff-step GRADE" }
 ChartOptions is cli.Cli { up_to as "--up-to GRADE" }
 SweepOptions is cli.Cli { step as "--step GRADE" }
 
@@ -166,10 +171,11 @@ fn run(options: Options) {
       and is_break_even(break_even, money)
   }
 
-  claim before plan.write(planned, demands, break_even, _, _) {
-    options.command is :plan(_, needs, money)
+  claim before plan.write(planned, demands, break_even, step, _, _) {
+    options.command is :plan(_, needs, money, cutoffs)
       and follows_options(demands, planned, needs)
       and is_break_even(break_even, money)
+      and step == cutoffs.step
   }
 
   out = options.out?.path()
@@ -180,11 +186,14 @@ fn run(options: Options) {
       svg = chart.draw(deposit, demands_of(deposit, needs), settings.up_to, break_even)
       io.save_or_print(out, add => add(svg))
     }
-    :plan(blocks, needs, money) => {
+    :plan(blocks, needs, money, cutoffs) => {
       break_even = break_even_of(money)
       (deposit, notation) = read_table(blocks.path(), out)
       demands = demands_of(deposit, needs)
-      io.save_or_print(out, add => plan.write(deposit, demands, break_even, notation, add))
+      io.save_or_print(
+        out,
+        add => plan.write(deposit, demands, break_even, cutoffs.step, notation, add),
+      )
     }
     :sweep(blocks, settings) => {
       (deposit, notation) = read_table(blocks.path(), out)

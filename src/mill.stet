@@ -1,7 +1,7 @@
 // Whether a phase can fill the mill, and at what cutoff.
 import ./curve { Curve }
 import ./phase_name
-import ./rock { Grade, grams_per_tonne, max_tonnes }
+import ./rock { Grade, Measure, Step, grams_per_tonne, max_tonnes }
 
 // The tonnes of ore that fill the mill for the length of a phase.
 pub type Demand = Int where 1 <= it <= max_tonnes, "must be from 1 to 1000000000000 tonnes"
@@ -25,14 +25,15 @@ pub PhaseDemand is FromText {
 
 pub type Supply = fills(cutoff: Grade) | short(tonnes: Int)
 
-pub fn supply(curve: Curve, demand: Demand, break_even: Grade?) -> Supply {
-  // The mill is filled at the marked cutoff and at every lower one, but at none that's higher.
-  claim if result is :fills(highest) {
+// The cutoff is the highest that fills the mill, or with a step, the working cutoff.
+pub fn supply(curve: Curve, demand: Demand, break_even: Grade?, step: Step? = none) -> Supply {
+  // With no step, the mill is filled at the cutoff and every lower one, but at none that's higher.
+  claim if step is none and result is :fills(highest) {
     every cutoff: Grade { (curve.at(cutoff).ore >= demand) == (cutoff <= highest) }
   }
 
   // Rounding never promises the mill rock that isn't there, even by a gram.
-  claim if result is :fills(highest) { rock.ore_grams(curve.blocks, highest) >= demand * 1_000_000 }
+  claim if result is :fills(cutoff) { rock.ore_grams(curve.blocks, cutoff) >= demand * 1_000_000 }
 
   // A shortfall is what's missing when every block that's worth milling goes to the mill.
   claim if result is :short(tonnes) {
@@ -41,16 +42,36 @@ pub fn supply(curve: Curve, demand: Demand, break_even: Grade?) -> Supply {
 
   // No block below the break-even grade is sent to the mill, or counted toward filling it.
   claim if break_even is some(least) {
-    result.lowest_sent(least) >= least
+    sends_none_below(least, curve, result.lowest_sent(least))
       and rock.ore_grams(curve.blocks, least) >= (demand - result.shortfall()) * 1_000_000
   }
 
+  claim if step is none and break_even is some(least) { result.lowest_sent(least) >= least }
+
   least = break_even else 0
-  if curve.highest_cutoff(demand * grams_per_tonne) is some(cutoff) and cutoff >= least {
-    return :fills(cutoff)
+  if curve.highest_cutoff(demand * grams_per_tonne) is some(highest) and highest >= least {
+    size = step else return :fills(highest)
+    return :fills(working_cutoff(curve, highest, size, least))
   }
 
   :short(demand - curve.at(least).ore)
+}
+
+// Rounds down to a multiple of the step, unless that would send the mill a block that loses money.
+// No higher multiple fills the mill, so then it stops at the break-even grade.
+fn working_cutoff(curve: Curve, highest: Grade, step: Step, break_even: Grade) -> Grade {
+  rounded = Measure.units(highest.units - highest.units % step.units)
+  if rounded < break_even and curve.blocks.any(block => rounded <= block.grade < break_even) {
+    return break_even
+  }
+
+  rounded
+}
+
+spec fn sends_none_below(least: Grade, curve: Curve, cutoff: Grade) -> Bool {
+  every block in curve.blocks {
+    if block.grade >= cutoff { block.grade >= least }
+  }
 }
 
 pub fn Supply.cutoff(self) -> Grade? {

@@ -29,6 +29,27 @@ test "barren rock fills the mill only if it breaks even" {
   expect supply(curve, 200, 0.000001) == :short(146)
 }
 
+fn rounded(grade: Grade, step: Step) -> Grade? {
+  supply(Curve([block(1, grade)]), 1, none, step).cutoff()
+}
+
+test "a working cutoff is rounded down to a multiple of the step" {
+  expect rounded(0.488, 0.05) == 0.45 and rounded(0.35, 0.05) == 0.35 and rounded(0.04, 0.05) == 0
+  expect rounded(0.349999, 0.05) == 0.3 and rounded(0.349999, 0.000001) == 0.349999
+  expect rounded(100, 100) == 100 and rounded(99.999999, 100) == 0
+}
+
+test "a working cutoff stops at the break-even grade just if it would send a poorer block" {
+  (poorest, expected): (Grade, Grade) =
+    each((0.149999, 0.15), (0.15, 0.19), (0.189999, 0.19), (0.19, 0.15))
+  curve = Curve([block(100, 0.197), block(each(0, 50), poorest)])
+  expect supply(curve, 100, 0.19, 0.05) == :fills(expected)
+}
+
+test "rounding doesn't fill a short phase with rock below the break-even grade" {
+  expect supply(Curve([block(100, 0.197), block(50, 0.17)]), 120, 0.19, 0.05) == :short(20)
+}
+
 type SmallDemand = Int where 1 <= it <= 200
 
 test "matches trying every cutoff" (

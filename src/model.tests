@@ -2,7 +2,7 @@
 // It mustn't call the code that it checks.
 import ./block_table { Phase }
 import ./mill { Demand }
-import ./rock { Block, Grade, Measure }
+import ./rock { Block, Grade, Measure, Step }
 import ./samples { Level }
 
 // Ore and waste are in tonnes, copper is in grams, and grades are in millionths of a percent.
@@ -74,6 +74,12 @@ pub type Offset = Int where -1 <= it <= 1
 
 pub fn BreakEven.grade(self) -> Grade { Measure.units(max(@level * 123_457 + @offset, 0)) }
 
+// A generated step of up to 1.25%. Its multiples fall on, beside or between the blocks' grades.
+pub data CutoffStep { halves: Halves, offset: Offset }
+pub type Halves = Int where 0 <= it <= 20
+
+pub fn CutoffStep.size(self) -> Step { Measure.units(max(@halves * 123_457 / 2 + @offset, 1)) }
+
 // A phase's demand, as a percentage of its rock.
 pub type Share = Int where 1 <= it <= 150
 
@@ -140,9 +146,18 @@ pub fn worth_milling(blocks: [Block], break_even: Int?) -> List<Block> {
   blocks.filter(block => block.grade.units >= (break_even else 0))
 }
 
-fn outcome_of(phase: Phase, demand: Int, break_even: Int?) -> Outcome {
+// Returns the working cutoff if there's a step, or else the highest. A short phase has neither.
+pub fn cutoff_of(blocks: [Block], demand: Int, break_even: Int?, step: Int?) -> Int? {
+  highest = try highest_cutoff(worth_milling(blocks, break_even), demand)
+  size = step else return highest
+  multiple = highest / size * size
+  flagged = blocks.filter(block => block.grade.units >= multiple)
+  if worth_milling(flagged, break_even) == flagged { multiple } else { break_even }
+}
+
+fn outcome_of(phase: Phase, demand: Int, break_even: Int?, step: Int?) -> Outcome {
   usable = worth_milling(phase.blocks, break_even)
-  cutoff = highest_cutoff(usable, demand)
+  cutoff = cutoff_of(phase.blocks, demand, break_even, step)
   sent = usable.filter(block => block.grade.units >= (cutoff else 0))
   Outcome { part: phase, demand, cutoff, sent, shortfall: max(demand - tonnes_in(sent), 0) }
 }
@@ -152,9 +167,11 @@ pub fn plan_of(
   phases: [Phase],
   demands: [Demand],
   break_even: Int?,
+  step: Int?,
   separator: Str = ",",
 ) -> List<List<Text>> {
-  outcomes = List.filled_by(phases.size, at => outcome_of(phases[at], demands[at], break_even))
+  outcomes =
+    List.filled_by(phases.size, at => outcome_of(phases[at], demands[at], break_even, step))
   whole = Outcome {
     part: all_phases(phases),
     demand: outcomes.sum(outcome => outcome.demand),

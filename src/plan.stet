@@ -3,7 +3,7 @@ import ./block_table { Notation }
 import ./curve { Pile, Split }
 import ./deposit { Deposit, Part, ore_adds_up }
 import ./mill { Demand }
-import ./rock { Grade, Measure, Tonnes, ore_grams, ore_metal, total_grams }
+import ./rock { Grade, Measure, Step, Tonnes, ore_grams, ore_metal, total_grams }
 import ./sheet { Sheet }
 
 // The sum of the demands of very many phases may not fit in an Int.
@@ -32,41 +32,42 @@ pub fn write<E>(
   deposit: Deposit,
   demands: [Demand],
   break_even: Grade?,
+  step: Step?,
   notation: Notation,
   add: fn([u8]) fails E,
 ) {
   require demands.size == deposit.phases.size
-  claim before rows_of(planned, tonnes, grade) {
-    planned == deposit and tonnes == demands and grade == break_even
+  claim before rows_of(planned, tonnes, grade, size) {
+    planned == deposit and tonnes == demands and grade == break_even and size == step
   }
 
   var sheet = Sheet(notation)
   add(sheet.header(headings))
-  for row in rows_of(deposit, demands, break_even) { add(sheet.row(row.cells(sheet))) }
+  for row in rows_of(deposit, demands, break_even, step) { add(sheet.row(row.cells(sheet))) }
 }
 
-fn rows_of(deposit: Deposit, demands: [Demand], break_even: Grade?) -> List<Row> {
+fn rows_of(deposit: Deposit, demands: [Demand], break_even: Grade?, step: Step?) -> List<Row> {
   proved require demands.size == deposit.phases.size
 
   // "All phases" comes first, and then each phase in order, with its own demand.
   claim result.size == deposit.phases.size + 1
   claim is_whole_row(result[0], deposit.whole, result[1..], break_even)
   claim every at, phase in deposit.phases {
-    is_phase_row(result[at + 1], phase, demands[at], break_even)
+    is_phase_row(result[at + 1], phase, demands[at], break_even, step)
   }
 
   phases =
-    List.filled_by(demands.size, at => phase_row(deposit.phases[at], demands[at], break_even))
+    List.filled_by(demands.size, at => phase_row(deposit.phases[at], demands[at], break_even, step))
   proof all_is_worth_milling(phases, deposit.phases, break_even)
   proof ore_adds_up(deposit, break_even else 0)
   [whole_row(deposit.whole, phases, break_even)] + phases
 }
 
-fn phase_row(phase: Part, demand: Demand, break_even: Grade?) -> Row {
-  claim is_phase_row(result, phase, demand, break_even)
+fn phase_row(phase: Part, demand: Demand, break_even: Grade?, step: Step?) -> Row {
+  claim is_phase_row(result, phase, demand, break_even, step)
   claim is_worth_milling(result.sent.grams, phase, break_even)
 
-  supply = mill.supply(phase.curve, demand, break_even)
+  supply = mill.supply(phase.curve, demand, break_even, step)
   sent = phase.curve.ore(supply.lowest_sent(break_even))
   Row(phase, demand, break_even, supply.cutoff(), sent, supply.shortfall())
 }
@@ -99,8 +100,14 @@ fn Row.new(
 }
 
 // A phase's row has the same supply and the same split as its card on the chart.
-spec fn is_phase_row(row: Row, phase: Part, demand: Demand, break_even: Grade?) -> Bool {
-  (lowest, is_marked) = match mill.supply(phase.curve, demand, break_even) {
+spec fn is_phase_row(
+  row: Row,
+  phase: Part,
+  demand: Demand,
+  break_even: Grade?,
+  step: Step?,
+) -> Bool {
+  (lowest, is_marked) = match mill.supply(phase.curve, demand, break_even, step) {
     :fills(cutoff) => (cutoff, row.cutoff == cutoff and row.shortfall == 0)
     :short(tonnes) => (break_even else 0, row.cutoff is none and row.shortfall == tonnes)
   }

@@ -1,13 +1,18 @@
 import ./block_table { Phase }
-import ./model { BreakEven, Mine, Share }
+import ./model { BreakEven, CutoffStep, Mine, Share }
 import ./rock { max_tonnes }
 import ./samples { block }
 
-fn planned(phases: [Phase], demands: [Demand], break_even: Grade? = none) -> List<Text> {
+fn planned(
+  phases: [Phase],
+  demands: [Demand],
+  break_even: Grade? = none,
+  step: Step? = none,
+) -> List<Text> {
   text = model.table_of(phases)
   var output = List<u8>()
   notation = block_table.notation_of(text)
-  write(Deposit.parse(text), demands, break_even, notation, bytes => output.extend(bytes))
+  write(Deposit.parse(text), demands, break_even, step, notation, bytes => output.extend(bytes))
   output.utf8_lossy().lines().map(line => "{line}")
 }
 
@@ -15,8 +20,21 @@ test "the whole plan matches the model" (mine: Mine, shares: [Share; 3], drawn: 
   phases = mine.phases()
   demands = model.demands_of(phases, shares)
   break_even = drawn?.grade()
-  expected = model.plan_of(phases, demands, break_even?.units).map(row => row.join(","))
+  expected = model.plan_of(phases, demands, break_even?.units, none).map(row => row.join(","))
   expect planned(phases, demands, break_even) == expected
+}
+
+test "the whole plan matches the model in working steps" (
+  mine: Mine,
+  shares: [Share; 3],
+  drawn: BreakEven?,
+  step: CutoffStep,
+) {
+  phases = mine.phases()
+  demands = model.demands_of(phases, shares)
+  break_even = drawn?.grade()
+  expected = model.plan_of(phases, demands, break_even?.units, step.size().units)
+  expect planned(phases, demands, break_even, step.size()) == expected.map(row => row.join(","))
 }
 
 test "one phase's surplus doesn't hide another's shortfall, and the whole is rounded once" {

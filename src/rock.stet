@@ -7,6 +7,9 @@ pub type Measure = Decimal(6)
 // Percent copper, by weight.
 pub type Grade = Measure where 0 <= it <= 100, "must be a grade from 0 to 100"
 
+// How far apart cutoffs are, in percent copper.
+pub type Step = Measure where 0 < it <= 100, "must be above 0 and at most 100"
+
 pub const grams_per_tonne = 1_000_000
 
 // Far more than any mine holds, and little enough to count in grams.

@@ -1,10 +1,8 @@
 // The sweep of the cutoff, as CSV.
 import ./block_table { Notation }
 import ./deposit { Deposit, Part }
-import ./rock { Grade, Measure }
+import ./rock { Grade, Measure, Step }
 import ./sheet { Sheet }
-
-pub type Step = Measure where 0 < it <= 100, "must be above 0 and at most 100"
 
 const headings: List<Text> = [
   "phase", "cutoff_pct", "ore_t", "waste_t", "total_t", "average_grade_pct", "copper_t",
