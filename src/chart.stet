@@ -7,7 +7,7 @@ import ./deposit { Deposit, Part }
 import ./mill { Demand }
 import ./panel { Frame, Series }
 import ./plot { Plot }
-import ./rock { Grade, Measure }
+import ./rock { Grade, Measure, Step }
 
 const style: Html = embed "style.html"
 const break_even_style: Html = embed "break_even_style.html"
@@ -23,16 +23,24 @@ const half_width = (full_width - gap) / 2
 data Place { left: Int, top: Int, width: Int }
 
 // `demands` has an item for each phase.
-pub fn draw(deposit: Deposit, demands: [Demand], up_to: Grade?, break_even: Grade?) -> Text {
+pub fn draw(
+  deposit: Deposit,
+  demands: [Demand],
+  up_to: Grade?,
+  break_even: Grade?,
+  step: Step?,
+) -> Text {
   require demands.size == deposit.phases.size
 
-  // Each phase gets one card, in order, with its own demand. All have the one break-even grade.
+  // Each phase gets one card, in order, with its own demand. All have the one break-even grade
+  // and the one step.
   claim phase_card.calls.size == deposit.phases.size
-  claim before phase_card(phase, demand, grade, _, _) {
+  claim before phase_card(phase, demand, grade, size, _, _) {
     phase_card.calls.size < demands.size
       and phase == deposit.phases[phase_card.calls.size]
       and demand == demands[phase_card.calls.size]
       and grade == break_even
+      and size == step
   }
 
   claim if deposit.phases.size > 1 { whole_card called }
@@ -40,11 +48,11 @@ pub fn draw(deposit: Deposit, demands: [Demand], up_to: Grade?, break_even: Grad
 
   // Every plot has the same axis of cutoffs, and vertical axes that share their grid lines.
   claim before panel.draw(plotted, _) {
-    plotted.cutoff_axis == shared_axis(deposit.phases, demands, up_to, break_even)
+    plotted.cutoff_axis == shared_axis(deposit.phases, demands, up_to, break_even, step)
       and plot.has_aligned_axes(plotted)
   }
 
-  cutoff_axis = shared_axis(deposit.phases, demands, up_to, break_even)
+  cutoff_axis = shared_axis(deposit.phases, demands, up_to, break_even, step)
 
   // A single phase is the whole mine, so there's no need to show both.
   shows_whole = deposit.phases.size > 1
@@ -57,7 +65,8 @@ pub fn draw(deposit: Deposit, demands: [Demand], up_to: Grade?, break_even: Grad
   for at, phase in deposit.phases {
     invariant phase_card.calls.size == at  // Each earlier phase has its one card.
 
-    cards.push(phase_card(phase, demands[at], break_even, cutoff_axis, place_of(cards.size, count)))
+    place = place_of(cards.size, count)
+    cards.push(phase_card(phase, demands[at], break_even, step, cutoff_axis, place))
   }
 
   height = place_of(count - 1, count).top + card_height + gap
@@ -67,7 +76,7 @@ pub fn draw(deposit: Deposit, demands: [Demand], up_to: Grade?, break_even: Grad
     <title>Ore grade and tonnage curves</title>
     {styles}<rect width="{page_width}" height="{height}" fill="#f5f3ee"/>
     <text class="title" x="{gap}" y="40">Ore grade and tonnage curves</text>
-    {legend(break_even)}{cards}</svg>
+    {legend(break_even, step)}{cards}</svg>
 
     """
   page.xml()
@@ -75,21 +84,32 @@ pub fn draw(deposit: Deposit, demands: [Demand], up_to: Grade?, break_even: Grad
 
 // The axis goes to `up_to`, or by default to where the ore has all but run out. Either way, it's
 // extended to show the mark of every phase, and the break-even grade.
-fn shared_axis(phases: [Part], demands: [Demand], up_to: Grade?, break_even: Grade?) -> Axis {
+fn shared_axis(
+  phases: [Part],
+  demands: [Demand],
+  up_to: Grade?,
+  break_even: Grade?,
+  step: Step?,
+) -> Axis {
   proved require demands.size == phases.size
-  claim every at, phase in phases { has_room_for_mark(result, phase, demands[at], break_even) }
+  claim every at, phase in phases {
+    has_room_for_mark(result, phase, demands[at], break_even, step)
+  }
+
   claim reaches(result, break_even)
   claim reaches(result, up_to)
 
   var marks = List<Grade>()
   for at, phase in phases {
     invariant every done in 0..at {
-      if mill.supply(phases[done].curve, demands[done], break_even) is :fills(cutoff) {
+      if mill.supply(phases[done].curve, demands[done], break_even, step) is :fills(cutoff) {
         marks.has(cutoff)
       }
     }
 
-    if mill.supply(phase.curve, demands[at], break_even) is :fills(cutoff) { marks.push(cutoff) }
+    if mill.supply(phase.curve, demands[at], break_even, step) is :fills(cutoff) {
+      marks.push(cutoff)
+    }
   }
 
   if break_even is some(grade) { marks.push(grade) }
@@ -102,8 +122,9 @@ spec fn has_room_for_mark(
   phase: Part,
   demand: Demand,
   break_even: Grade?,
+  step: Step?,
 ) -> Bool {
-  if mill.supply(phase.curve, demand, break_even) is :fills(cutoff) {
+  if mill.supply(phase.curve, demand, break_even, step) is :fills(cutoff) {
     cutoff.units <= plot.top(cutoff_axis)
   } else {
     true
@@ -128,13 +149,14 @@ fn place_of(index: Int, count: Int) -> Place {
   }
 }
 
-fn legend(break_even: Grade?) -> Html {
+fn legend(break_even: Grade?, step: Step?) -> Html {
   curve_key: Html = "<path d='M0 0H27'/>"
   line_key: Html = "<line x2='27'/>"
   var keys = List<Html>(), x = gap
   for series in Series.all { keys.push(key(edit x, series.name, curve_key, series.title)) }
   keys.push(key(edit x, "demand", line_key, "Ore that fills the mill"))
-  keys.push(key(edit x, "cutoff", line_key, "Highest cutoff that fills it"))
+  cutoff_title = if step is none { "Highest cutoff that fills it" } else { "Working cutoff" }
+  keys.push(key(edit x, "cutoff", line_key, cutoff_title))
   if break_even is not none {
     keys.push(key(edit x, "break-even", line_key, "Break-even grade"))
   }
@@ -182,10 +204,11 @@ fn phase_card(
   phase: Part,
   demand: Demand,
   break_even: Grade?,
+  step: Step?,
   cutoff_axis: Axis,
   place: Place,
 ) -> Html {
-  proved require has_room_for_mark(cutoff_axis, phase, demand, break_even)
+  proved require has_room_for_mark(cutoff_axis, phase, demand, break_even, step)
   proved require reaches(cutoff_axis, break_even)
 
   claim panel.draw called and panel.mark_demand called
@@ -212,22 +235,23 @@ fn phase_card(
   // A phase is marked with its cutoff or with its shortfall, and never with both.
   claim panel.mark_cutoff called or panel.mark_shortfall called
   claim before panel.mark_cutoff(shown, _, marked, figures) {
-    mill.supply(phase.curve, demand, break_even) == :fills(marked)
+    mill.supply(phase.curve, demand, break_even, step) == :fills(marked)
       and figures == phase.curve.at(marked)
       and plot.is_exact_at(shown.points, phase.curve, marked)
   }
 
   claim before panel.mark_shortfall(_, _, tonnes, lacking) {
-    tonnes == demand and mill.supply(phase.curve, demand, break_even) == :short(lacking)
+    tonnes == demand and mill.supply(phase.curve, demand, break_even, step) == :short(lacking)
   }
 
   // The ore and waste that are stated are those of the blocks that are sent to the mill.
   claim if break_even is not none { describe_split called }
   claim before describe_split(figures) {
-    figures == phase.curve.at(mill.supply(phase.curve, demand, break_even).lowest_sent(break_even))
+    figures
+      == phase.curve.at(mill.supply(phase.curve, demand, break_even, step).lowest_sent(break_even))
   }
 
-  supply = mill.supply(phase.curve, demand, break_even)
+  supply = mill.supply(phase.curve, demand, break_even, step)
   var marks: List<Grade> = if supply is :fills(cutoff) { [cutoff] } else { [] }
   if break_even is some(grade) { marks.push(grade) }
   plotted = Plot(phase.curve, cutoff_axis, marks, demand * rock.grams_per_tonne)
@@ -241,8 +265,9 @@ fn phase_card(
   match supply {
     :fills(cutoff) => {
       split = phase.curve.at(cutoff)
+      wording = if step is none { "cutoffs up to" } else { "a working cutoff of" }
       lines.push(
-        "The mill needs {needed}, and is filled at cutoffs up to {rock.plain(cutoff)}% Cu, which gives"
+        "The mill needs {needed}, and is filled at {wording} {rock.plain(cutoff)}% Cu, which gives"
       )
       lines.push(describe_split(split))
       drawing.push(panel.mark_cutoff(plotted, frame, cutoff, split))

@@ -5,9 +5,10 @@ fn chart_of(
   demand: Demand = 1,
   up_to: Grade? = none,
   break_even: Grade? = none,
+  step: Step? = none,
 ) -> Text {
   deposit = Deposit.parse("volume,density,grade,phase\n{rows}")
-  draw(deposit, List.filled(deposit.phases.size, demand), up_to, break_even)
+  draw(deposit, List.filled(deposit.phases.size, demand), up_to, break_even, step)
 }
 
 test "there's a card for each phase, and one for them all" {
@@ -53,11 +54,19 @@ test "a phase that's short at break-even says what it has there" {
     .contains(">0 t of ore (0 t of copper) and 3,000 t of waste<")
 }
 
+test "a step leaves a short phase's card as it is" {
+  rows = "1000,2,0.488,A\n500,2,0.17,A"
+  break_even: Grade? = each(none, 0.19)
+  (_, some(card)) =
+    chart_of(rows, 3500, none, break_even).cut_text(`class="card"`) else panic("there's no card")
+  expect chart_of(rows, 3500, none, break_even, 0.05).ends_with(card)
+}
+
 expect not chart_of("1,2,1,A\n0,1,0,B").lower_ascii().contains("break-even")
 
 test "the axis reaches a mark that's beyond where it would end" {
   phases = Deposit.parse("volume,density,grade,phase\n1000,2,0.4,A\n1,2,9,A").phases
-  expect shared_axis(phases, [2], each(none, 0.5), none).top() >= 9_000_000
+  expect shared_axis(phases, [2], each(none, 0.5), none, none).top() >= 9_000_000
 }
 
 // Any two blocks that a table may have, from those that weigh nothing to the heaviest.
@@ -69,9 +78,10 @@ test "any table can be drawn" (
   demand: Demand,
   up_to: Grade?,
   break_even: Grade?,
+  step: Step?,
 ) {
   rows = "{first.0},25,{first.1},A\n{second.0},1,{second.1},{each("A", "B")}"
-  svg = chart_of(rows, demand, up_to, break_even)
+  svg = chart_of(rows, demand, up_to, break_even, step)
   expect not svg.contains("NaN") and not svg.contains("inf")
   expect not svg.contains("='-") and not svg.contains("=\"-") and not svg.contains("V-")
   expect lettering.faults(svg) == []
@@ -82,7 +92,8 @@ test "the longest sentences fit a narrow card" {
   rows = "1000000000,25,100,A\n".repeat(20) + "1000000000,25,99.999999,A\n".repeat(20)
   demand = each(rock.max_tonnes / 2, rock.max_tonnes)
   break_even: Grade? = each(none, 99.999999, 100)
-  expect lettering.faults(chart_of("{rows}0,1,0,B", demand, break_even: break_even)) == []
+  step: Step? = each(none, 0.000001)
+  expect lettering.faults(chart_of("{rows}0,1,0,B", demand, none, break_even, step)) == []
 }
 
 test "the longest tick labels fit a narrow card" {

@@ -20,7 +20,7 @@ data Options {
 
 type Command =
   // draw the curves as SVG
-  | chart(blocks: cli.FileOrDash, MillOptions, BreakEvenOptions, ChartOptions)
+  | chart(blocks: cli.FileOrDash, MillOptions, BreakEvenOptions, CutoffOptions, ChartOptions)
   // list what each phase sends to the mill, as CSV
   | plan(blocks: cli.FileOrDash, MillOptions, BreakEvenOptions, CutoffOptions)
   | sweep(blocks: cli.FileOrDash, SweepOptions)  // list ore, waste, grade and copper as CSV
@@ -164,11 +164,12 @@ spec fn is_break_even(found: Grade?, given: BreakEvenOptions) -> Bool {
 }
 
 fn run(options: Options) {
-  claim before chart.draw(drawn, demands, up_to, break_even) {
-    options.command is :chart(_, needs, money, asked)
+  claim before chart.draw(drawn, demands, up_to, break_even, step) {
+    options.command is :chart(_, needs, money, cutoffs, asked)
       and follows_options(demands, drawn, needs)
       and up_to == asked.up_to
       and is_break_even(break_even, money)
+      and step == cutoffs.step
   }
 
   claim before plan.write(planned, demands, break_even, step, _, _) {
@@ -180,10 +181,16 @@ fn run(options: Options) {
 
   out = options.out?.path()
   match options.command {
-    :chart(blocks, needs, money, settings) => {
+    :chart(blocks, needs, money, cutoffs, settings) => {
       break_even = break_even_of(money)
       (deposit, _) = read_table(blocks.path(), out)
-      svg = chart.draw(deposit, demands_of(deposit, needs), settings.up_to, break_even)
+      svg = chart.draw(
+        deposit,
+        demands_of(deposit, needs),
+        settings.up_to,
+        break_even,
+        cutoffs.step,
+      )
       io.save_or_print(out, add => add(svg))
     }
     :plan(blocks, needs, money, cutoffs) => {

@@ -6,7 +6,7 @@ import server/scenarios {
 }
 import ./block_table { Phase }
 import ./lettering
-import ./model { BreakEven, Mine, Share }
+import ./model { BreakEven, CutoffStep, Mine, Share }
 import ./picture
 import ./reading
 import ./samples { block }
@@ -344,7 +344,7 @@ test "a working cutoff sends no block that loses money" with scenarios {
 }
 
 test "--cutoff-step is taken up to its limits, and no further" with scenarios {
-  command = "plan in --mill 1500 --cutoff-step"
+  command = "{each("plan", "chart")} in --mill 1500 --cutoff-step"
   with_tool(() => {
     for value in ["0.000001", "100"] { expect run_command("{command} {value}").exit_code == 0 }
     for value in ["0", "-0.05", "100.000001", "0.0500001", "0,05", "fine", "''"] {
@@ -650,14 +650,30 @@ test "a price marks the break-even grade on every card, and leaves a phase short
   })
 }
 
+test "the chart is marked with the working cutoffs" with scenarios {
+  with_tool(() => {
+    expect run_command("chart - --mill 1500 --cutoff-step 0.05 -o chart.svg", input: fine_grades)
+      == CommandResult {}
+    svg = read_file("chart.svg") else panic("the chart wasn't saved")
+    expect svg.count(">Cutoff 0.45%<") == 1 and svg.count(">Cutoff 0.35%<") == 1
+    expect svg.contains(
+      ">The mill needs 1,500 t, and is filled at a working cutoff of 0.45% Cu, which gives<"
+    )
+    expect svg.contains(">2,500 t of ore at 0.765% Cu (19.13 t of copper) and 1,500 t of waste<")
+    picture.check_chart(svg, block_table.parse(fine_grades), [1500, 1500], none, none, 0.05)
+  })
+}
+
 test "the plan and the chart give each phase the same cutoff, tonnes and shortfall" (
   mine: Mine,
   shares: [Share; 3],
   break_even: BreakEven?,
+  step: CutoffStep?,
 ) with scenarios {
   phases = mine.phases()
   input = model.table_of(phases)
   var options = break_even.map(drawn => "--break-even {drawn.grade()}") else ""
+  if step is some(drawn) { options.add(" --cutoff-step {drawn.size()}") }
   for at, demand in model.demands_of(phases, shares) {
     options.add(" --mill-for {phases[at].name}={demand}")
   }

@@ -114,7 +114,7 @@ fn staircase(series: Series, plot: Plot, frame: Frame) -> Text {
   path
 }
 
-// Marks the highest cutoff that fills the mill, with a dot where it crosses each curve.
+// Marks a cutoff that fills the mill, with a dot where it crosses each curve.
 pub fn mark_cutoff(plot: Plot, frame: Frame, cutoff: Grade, split: Split) -> Html {
   x = pixels(frame.x(plot.cutoff_axis, cutoff.units))
   anchor = anchor_at(plot.cutoff_axis, cutoff)

@@ -4,9 +4,9 @@ import ./chart
 import ./deposit { Deposit }
 import ./lettering
 import ./mill { Demand }
-import ./model { BreakEven, Figures, Mine, Share }
+import ./model { BreakEven, CutoffStep, Figures, Mine, Share }
 import ./reading { Card, Chart, Scale }
-import ./rock { Block, Grade, Measure }
+import ./rock { Block, Grade, Measure, Step }
 import ./samples { block }
 
 table Quantity | heading: Str | title: Str {
@@ -89,7 +89,7 @@ fn check_curves(card: Card, blocks: [Block]) {
   }
 }
 
-fn check_mill(card: Card, blocks: [Block], demand: Demand, break_even: Int?) {
+fn check_mill(card: Card, blocks: [Block], demand: Demand, break_even: Int?, step: Int?) {
   across = card.cutoff_scale()
   ore = card.trace("Ore").scale
   line = card.only("line", "demand")
@@ -98,9 +98,9 @@ fn check_mill(card: Card, blocks: [Block], demand: Demand, break_even: Int?) {
 
   all = model.figures_at(blocks, 0)
   var numbers = summary(all) + [demand * 1_000_000]
-  if model.highest_cutoff(model.worth_milling(blocks, break_even), demand) is some(cutoff) {
+  if model.cutoff_of(blocks, demand, break_even, step) is some(cutoff) {
     figures = model.figures_at(blocks, cutoff)
-    check_cutoff(card, cutoff, figures)
+    check_cutoff(card, cutoff, figures, figures != model.figures_at(blocks, cutoff + 1))
     expect not card.elements.any(element => element.group == "short")
     numbers += [cutoff] + summary(figures) + [figures.waste * 1_000_000]
   } else {
@@ -118,7 +118,7 @@ fn check_mill(card: Card, blocks: [Block], demand: Demand, break_even: Int?) {
   expect card.stated_numbers() == numbers
 }
 
-fn check_cutoff(card: Card, cutoff: Int, figures: Figures) {
+fn check_cutoff(card: Card, cutoff: Int, figures: Figures, is_corner: Bool) {
   line = card.only("line", "cutoff")
   x = line.number("x1")
   expect card.cutoff_scale().shows(x, F64(cutoff)) and line.number("x2") == x
@@ -132,8 +132,10 @@ fn check_cutoff(card: Card, cutoff: Int, figures: Figures) {
     expect dot.number("cx") == x
     expect quantity.of(figures) is some(value) and trace.scale.shows(dot.number("cy"), value)
 
-    // The dot is on the very corner where its curve steps.
-    expect trace.stretches.any(stretch => stretch.right == x and stretch.y == dot.number("cy"))
+    // The dot is on its curve, and on the very corner if the curve steps there.
+    level = trace.stretches.filter(stretch => stretch.y == dot.number("cy"))
+    expect level.any(stretch => stretch.left <= x <= stretch.right)
+    if is_corner { expect level.any(stretch => stretch.right == x) }
   }
 }
 
@@ -181,6 +183,7 @@ pub fn check_chart(
   demands: [Demand],
   up_to: Grade?,
   break_even: Grade? = none,
+  step: Step? = none,
 ) {
   Chart { legend, cards } = reading.read_chart(svg)
   var parts = copy phases
@@ -197,7 +200,7 @@ pub fn check_chart(
   }
 
   for at, card in cards.last_items(phases.size) {
-    check_mill(card, phases[at].blocks, demands[at], break_even?.units)
+    check_mill(card, phases[at].blocks, demands[at], break_even?.units, step?.units)
   }
 
   if phases.size > 1 {
@@ -206,7 +209,8 @@ pub fn check_chart(
   }
 
   expect legend.get("Ore that fills the mill") == "demand"
-  expect legend.get("Highest cutoff that fills it") == "cutoff"
+  expect (legend.get("Highest cutoff that fills it") == "cutoff") == (step is none)
+  expect (legend.get("Working cutoff") == "cutoff") == (step is not none)
   expect (legend.get("Break-even grade") == "break-even") == (break_even is not none)
 
   end = cutoffs[cutoffs.size - 1].round().to_int() else panic("a grade fits")
@@ -224,9 +228,10 @@ fn draw_and_check(
   demands: [Demand],
   up_to: Grade? = none,
   break_even: Grade? = none,
+  step: Step? = none,
 ) -> Chart {
-  svg = chart.draw(Deposit.parse(model.table_of(phases)), demands, up_to, break_even)
-  check_chart(svg, phases, demands, up_to, break_even)
+  svg = chart.draw(Deposit.parse(model.table_of(phases)), demands, up_to, break_even, step)
+  check_chart(svg, phases, demands, up_to, break_even, step)
   reading.read_chart(svg)
 }
 
@@ -243,6 +248,32 @@ test "any mine's chart reads true with a break-even grade" (
 ) {
   phases = mine.phases()
   _ = draw_and_check(phases, model.demands_of(phases, shares), up_to, break_even.grade())
+}
+
+test "any mine's chart reads true in working steps" (
+  mine: Mine,
+  shares: [Share; 3],
+  up_to: Grade?,
+  break_even: BreakEven?,
+  step: CutoffStep,
+) {
+  phases = mine.phases()
+  demands = model.demands_of(phases, shares)
+  _ = draw_and_check(phases, demands, up_to, break_even?.grade(), step.size())
+}
+
+test "a working cutoff reads true at 0, between blocks, and on either side of break-even" {
+  phases = [
+    Phase { name: "A", blocks: [block(1000, 0.197), block(1000, 0.195), block(1000, 0.17)] },
+    Phase { name: "B", blocks: [block(1000, 0.197), block(1000, 0.1)] },
+  ]
+  _ = draw_and_check(
+    phases,
+    [1000, 1000],
+    each(none, 0),
+    each(none, 0.193293),
+    each(0.002, 0.05, 100),
+  )
 }
 
 test "the axis reaches the break-even grade, beyond --up-to and beyond all the rock" {
