@@ -68,17 +68,17 @@ cards = chart_cards("--mill", str(DEMAND))
 assert set(cards) == set(rock)
 
 
-def label(phase, kind):
-    return cards[phase].findtext(f"{SVG}g[@class='{kind}']/{SVG}text")
+def label(card, kind):
+    return card.findtext(f"{SVG}g[@class='{kind}']/{SVG}text")
 
 
 for phase in "Norte", "Cañón <2> & 3":
-    cutoff = Fraction(label(phase, "cutoff").removeprefix("Cutoff ").removesuffix("%")) * 1000
+    cutoff = Fraction(label(cards[phase], "cutoff").removeprefix("Cutoff ").removesuffix("%")) * 1000
     assert cutoff in rock[phase] and tonnes(phase, cutoff) >= DEMAND > tonnes(phase, cutoff + 1)
-    assert label(phase, "short") is None
+    assert label(cards[phase], "short") is None
 
-assert label("Sur", "short") == f"Shortfall {DEMAND - tonnes('Sur', 0):,} t"
-assert label("Sur", "cutoff") is None
+assert label(cards["Sur"], "short") == f"Shortfall {DEMAND - tonnes('Sur', 0):,} t"
+assert label(cards["Sur"], "cutoff") is None
 
 # At these prices, only Norte has enough rock that pays. Cañón had a cutoff above, and loses it.
 options = ["--mill", str(DEMAND), "--price", "3.1", "--recovery", "86.5", "--cost", "24.75"]
@@ -87,39 +87,51 @@ break_even = Fraction(math.ceil(exact * 10**6), 10**6)
 paying = {phase: tonnes(phase, exact * 1000) for phase in rock}
 
 highest = max(grade for grade in rock["Norte"] if tonnes("Norte", grade) >= DEMAND)
-sent = {"Norte": ore("Norte", highest)}
-shortfalls = {"Norte": 0}
-for phase in "Cañón <2> & 3", "Sur":
-    sent[phase] = ore(phase, exact * 1000)
-    shortfalls[phase] = DEMAND - paying[phase]
-sent["All phases"] = sum(map(Counter, sent.values()), Counter())
-shortfalls["All phases"] = sum(shortfalls.values())
 
-rows = list(csv.DictReader(run("plan", "blocks.csv", *options).splitlines()))
-assert [row["phase"] for row in rows] == ["All phases", "Cañón <2> & 3", "Norte", "Sur"]
-cards = chart_cards(*options)
-for row in rows:
-    phase = row.pop("phase")
-    weight = sum(sent[phase].values())
-    metal = sum(grade * kilograms for grade, kilograms in sent[phase].items())
-    milled, total = weight // 1000, tonnes(phase, 0)
-    assert {heading: Fraction(cell) if cell else None for heading, cell in row.items()} == {
-        "demand_t": DEMAND * (3 if phase == "All phases" else 1),
-        "break_even_pct": break_even,
-        "cutoff_pct": Fraction(highest, 1000) if phase == "Norte" else None,
-        "ore_t": milled,
-        "waste_t": total - milled,
-        "total_t": total,
-        "shortfall_t": shortfalls[phase],
-        "low_grade_t": paying[phase] - milled,
-        "average_grade_pct": Fraction(metal * 1000 // weight, 10**6),
-        "copper_t": Fraction(metal // 100, 10**6),
-        "strip_ratio": Fraction(((total - milled) * 200 // milled + 1) // 2, 100),
-    }, row
 
-    assert label(phase, "break-even") == f"Break-even {row['break_even_pct']}%"
-    marks = label(phase, "cutoff"), label(phase, "short")
-    if phase == "Norte":
-        assert marks == (f"Cutoff {row['cutoff_pct']}%", None)
-    elif phase != "All phases":
-        assert marks == (None, f"Shortfall {shortfalls[phase]:,} t")
+def check_plan_and_chart(options, cutoff):
+    """The cutoff is Norte's, in thousandths of a percent."""
+    sent = {"Norte": ore("Norte", cutoff)}
+    shortfalls = {"Norte": 0}
+    for phase in "Cañón <2> & 3", "Sur":
+        sent[phase] = ore(phase, exact * 1000)
+        shortfalls[phase] = DEMAND - paying[phase]
+    sent["All phases"] = sum(map(Counter, sent.values()), Counter())
+    shortfalls["All phases"] = sum(shortfalls.values())
+
+    rows = list(csv.DictReader(run("plan", "blocks.csv", *options).splitlines()))
+    assert [row["phase"] for row in rows] == ["All phases", "Cañón <2> & 3", "Norte", "Sur"]
+    cards = chart_cards(*options)
+    for row in rows:
+        phase = row.pop("phase")
+        weight = sum(sent[phase].values())
+        metal = sum(grade * kilograms for grade, kilograms in sent[phase].items())
+        milled, total = weight // 1000, tonnes(phase, 0)
+        assert {heading: Fraction(cell) if cell else None for heading, cell in row.items()} == {
+            "demand_t": DEMAND * (3 if phase == "All phases" else 1),
+            "break_even_pct": break_even,
+            "cutoff_pct": Fraction(cutoff, 1000) if phase == "Norte" else None,
+            "ore_t": milled,
+            "waste_t": total - milled,
+            "total_t": total,
+            "shortfall_t": shortfalls[phase],
+            "low_grade_t": paying[phase] - milled,
+            "average_grade_pct": Fraction(metal * 1000 // weight, 10**6),
+            "copper_t": Fraction(metal // 100, 10**6),
+            "strip_ratio": Fraction(((total - milled) * 200 // milled + 1) // 2, 100),
+        }, row
+
+        assert label(cards[phase], "break-even") == f"Break-even {row['break_even_pct']}%"
+        marks = label(cards[phase], "cutoff"), label(cards[phase], "short")
+        if phase == "Norte":
+            assert marks == (f"Cutoff {row['cutoff_pct']}%", None)
+        elif phase != "All phases":
+            assert marks == (None, f"Shortfall {shortfalls[phase]:,} t")
+
+
+check_plan_and_chart(options, highest)
+
+# A fine step stays above the break-even grade. A coarse one would pass it, and so stops there.
+assert highest // 400 * 400 < break_even * 1000 < highest // 20 * 20 < highest
+check_plan_and_chart([*options, "--cutoff-step", "0.02"], highest // 20 * 20)
+check_plan_and_chart([*options, "--cutoff-step", "0.4"], break_even * 1000)
