@@ -32,6 +32,20 @@ pub fn supply(curve: Curve, demand: Demand, break_even: Grade?, step: Step? = no
     every cutoff: Grade { (curve.at(cutoff).ore >= demand) == (cutoff <= highest) }
   }
 
+  // A working cutoff fills the mill, and none does that's a step or more higher.
+  claim if step is some(size) and result is :fills(working) {
+    curve.at(working).ore >= demand and every cutoff: Grade {
+      if cutoff.units >= working.units + size.units { curve.at(cutoff).ore < demand }
+    }
+  }
+
+  // It's a multiple of the step, unless that would send a block below the break-even grade.
+  claim if step is some(size) and result is :fills(working) and working.units % size.units != 0 {
+    break_even == working and any block in curve.blocks {
+      working.units / size.units * size.units <= block.grade.units < working.units
+    }
+  }
+
   // Rounding never promises the mill rock that isn't there, even by a gram.
   claim if result is :fills(cutoff) { rock.ore_grams(curve.blocks, cutoff) >= demand * 1_000_000 }
 
