@@ -5,6 +5,7 @@ Charts how much ore remains, and how rich it is, as a copper mine raises its cut
     stet build -o tmp/orecurve
     tmp/orecurve chart examples/blocks.csv --mill 22000000 --mill-for "Phase 1=18000000" -o tmp/curves.svg
     tmp/orecurve plan examples/blocks.csv --mill 22000000 --price 4 --recovery 88 --cost 15
+    tmp/orecurve plan examples/blocks.csv --mill 22000000 --cutoff-step 0.05
     tmp/orecurve sweep examples/blocks.csv --step 0.25
 
 **chart** draws an SVG of ore tonnage, average grade and contained copper, for the whole mine and for each phase, on three axes whose ticks line up. Each phase is marked with the highest cutoff that still fills the mill, or else labeled with its shortfall. `--mill` is the tonnes of ore that fill the mill during a phase, and `--mill-for` sets that for one phase. The chart goes on until every phase is down to about 1% of its rock, or as far as `--up-to GRADE`.
@@ -30,6 +31,11 @@ All three print unless they're given `-o FILE`, and read standard input if the t
 The grade is then cost × 10000 ÷ (price × 2204.62 × recovery), rounded up to six places. One above 100 is refused.
 
 Rock below the break-even grade never counts toward filling the mill. A phase whose cutoff would be lower is short, and sends just its blocks at or above break-even. The chart marks the grade on every card.
+
+## Working cutoffs
+`chart` and `plan` take `--cutoff-step GRADE`, above 0 and at most 100, with up to six decimal places. Each phase's cutoff is then rounded down to a multiple of the step, so that the mill is still filled. In steps of 0.05, 0.488 becomes 0.45, and 0.04 becomes 0. The phase sends its blocks at or above this working cutoff, and the plan's figures and the chart's marks follow from that. A short phase stays as it is.
+
+Rounding never sends the mill a block that's below the break-even grade. Where it would, the working cutoff is the break-even grade itself, which isn't a multiple of the step. So a working cutoff is below break-even only if the phase has no block from there up to break-even.
 
 ## The table
 It's a CSV file in UTF-8, with these columns in any order. Other columns are ignored. The example's blocks are made up.
@@ -60,12 +66,14 @@ But for those about names, the proofs start once the table has been read into ph
 
 **The mill**
 - Each phase is charted or planned with its `--mill-for`, or with `--mill` if it has none. They're refused just when a phase has neither, or `--mill-for` names a phase twice or one that isn't there.
-- The cutoff that's found for a phase fills the mill, and no higher one does. It's never below the break-even grade. If there's none, the shortfall is what the mill still lacks with every block at or above break-even sent to it, or every block at all if there's no such grade.
+- Without `--cutoff-step`, the cutoff that's found for a phase fills the mill, and no higher one does. It's never below the break-even grade.
+- A working cutoff fills the mill, and a cutoff one step higher doesn't. It's a multiple of `--cutoff-step`, unless that would send a block below the break-even grade, and then it's that grade.
+- If a phase has no cutoff, the shortfall is what the mill still lacks with every block at or above break-even sent to it, or every block at all if there's no such grade.
 
 **The break-even grade**
 - From a price, a recovery and a cost, it's the lowest grade of six places whose recovered copper pays for the milling. The chart and the plan are given that grade, or `--break-even`, or none if there's neither.
 - Options that are each in range are refused just when both forms are given, only some of the three are, or even pure copper would lose money. The ranges and the messages are only tested.
-- No block below the break-even grade is sent to the mill or counted toward filling it. With a price, no block that's sent loses money, at its grade as read to six places.
+- No block below the break-even grade is sent to the mill or counted toward filling it, with or without a step. With a price, no block that's sent loses money, at its grade as read to six places.
 
 **The plan's rows, before they become text**
 - "All phases" comes first, and then each phase with its own name and demand. A phase has the cutoff or the shortfall that its card is given, and the ore, waste, average grade and copper of exactly the blocks that it sends.
@@ -86,7 +94,7 @@ But for those about names, the proofs start once the table has been read into ph
 - **That no text on a card overlaps another or leaves the card,** on generated mines, with the longest figures, and with the break-even grade on or near the cutoff. The tests don't render the picture. They measure each text by the SVG's style sheet and the widths of Helvetica and Arial, so they don't cover another font, or a long name in characters wider than W.
 - **The choice of axes:** that ticks are round, that little room is wasted, and where the chart ends by default.
 - **The CSV of the sweep and of the plan,** which has to equal the model's on generated mines and names, for each separator, with and without a byte-order mark.
-- **That the finished plan and chart agree** on each phase's cutoff, tonnes and shortfall, on generated mines.
+- **That the finished plan and chart agree** on each phase's cutoff, tonnes and shortfall, on generated mines and steps.
 - **The command line and files:** reading the options, the exit codes, and that `--out` spares the table and is saved whole or not at all.
 - **Size.** A million blocks go through each command. The sweep, the plan, and the chart's cutoffs and shortfall, are compared with sums that are worked out separately.
 
