@@ -52,10 +52,10 @@ A table in which two names differ only in case, such as "Fase 1" and "FASE 1", i
 A table that's separated by semicolons takes decimal commas, as a Chilean spreadsheet writes it. Any other takes decimal points. Thousands separators are refused. The blocks may weigh up to 10¹² t in all. Ten million of them take a few seconds and about 1.2 GB.
 
 ## What's proved
-But for those about names, the proofs start once the table has been read into phases of blocks. They stop where names, tonnes and grades become pixels and text. They cover every run that finishes.
+The proofs cover the calculations, in every run that finishes. Reading the table and the options, and writing the results as SVG or CSV, are only tested, except where a rule below says more.
 
 **The names**
-- Of the phases that a chart, a plan or a sweep is given, no two have names that differ only in case. Only the whole mine is called "All phases", in any case. Tidying a name's spaces, and which tables are refused, are only tested.
+- No two phases have names that differ only in case. Only the whole mine is called "All phases", in any case. Tidying a name's spaces, and which tables are refused, are only tested.
 
 **The figures**
 - Ore and waste add up to the total, in whole tonnes, at every cutoff.
@@ -65,21 +65,21 @@ But for those about names, the proofs start once the table has been read into ph
 - A volume and a density are multiplied to the nearest gram. Reading them is only tested.
 
 **The mill**
-- Each phase is charted or planned with its `--mill-for`, or with `--mill` if it has none. They're refused just when a phase has neither, or `--mill-for` names a phase twice or one that isn't there.
+- Each phase is charted or planned with its `--mill-for`, or with `--mill` if it has none. These options are refused just when a phase has neither, or `--mill-for` names a phase twice or one that isn't there.
 - Without `--cutoff-step`, the cutoff that's found for a phase fills the mill, and no higher one does. It's never below the break-even grade.
-- A working cutoff fills the mill, and a cutoff one step higher doesn't. It's a multiple of `--cutoff-step`, unless that would send a block below the break-even grade, and then it's that grade.
+- A working cutoff fills the mill, and a cutoff one step higher doesn't. It's either a multiple of `--cutoff-step` or the break-even grade. That it stops at break-even only when rounding down would send a block below that grade is only tested.
 - If a phase has no cutoff, the shortfall is what the mill still lacks with every block at or above break-even sent to it, or every block at all if there's no such grade.
 
 **The break-even grade**
 - From a price, a recovery and a cost, it's the lowest grade of six places whose recovered copper pays for the milling. The chart and the plan are given that grade, or `--break-even`, or none if there's neither.
-- Options that are each in range are refused just when both forms are given, only some of the three are, or even pure copper would lose money. The ranges and the messages are only tested.
+- If each option is in range, they're refused in just three cases: `--break-even` comes with any of `--price`, `--recovery` and `--cost`, only some of those three are given, or even pure copper would lose money. The ranges and the messages are only tested.
 - No block below the break-even grade is sent to the mill or counted toward filling it, with or without a step. With a price, no block that's sent loses money, at its grade as read to six places.
 
 **The plan's rows, before they become text**
 - "All phases" comes first, and then each phase with its own name and demand. A phase has the cutoff or the shortfall that its card is given, and the ore, waste, average grade and copper of exactly the blocks that it sends.
 - "All phases" has no cutoff, and the sums of the phases' demands and shortfalls. Its ore, average grade and copper are those of all the blocks that the phases send, rounded once.
 - In every row, ore and waste add up to the total. The low-grade rock is the whole tonnes at or above break-even less the ore, and is never more than the waste.
-- The function that works out a strip ratio rounds it to two places, with halves going up, and gives none just for 0 t of ore.
+- A strip ratio is rounded to two places, with halves going up, and is missing just when the ore is 0 t. That each row shows its own ratio is only tested.
 
 **What the drawing code is given**
 - Each phase gets one card, with its own name, curve and demand, and either its cutoff or its shortfall. If there are several phases, "All phases" gets a card with its own curve.
