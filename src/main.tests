@@ -343,6 +343,43 @@ test "a working cutoff sends no block that loses money" with scenarios {
   })
 }
 
+test "a working cutoff stops at the break-even grade, though no block is poorer" with scenarios {
+  table = "volume,density,grade,phase\n400,2.5,0.45,Norte\n400,2.5,0.6,Norte\n"
+  options = "--mill 2000 --break-even 0.3 --cutoff-step 0.5"
+  expected = plan_with("""
+    All phases,2000,0.3,,2000,0,2000,0,0,0.525,10.5,0
+    Norte,2000,0.3,0.3,2000,0,2000,0,0,0.525,10.5,0
+    """)
+  with_tool(() => {
+    expect run_command("plan - {options}", input: table) == expected
+    expect run_command("chart - {options}", input: table).stdout.contains(">Cutoff 0.3%<")
+  })
+}
+
+test "a working cutoff stops at break-even only if no higher multiple fills the mill"
+    with scenarios {
+  table = """
+    volume,density,grade,phase
+    400,2.5,0.22,Norte
+    400,2.5,0.195,Norte
+    400,2.5,0.17,Norte
+    400,2.5,0.197,Oeste
+    400,2.5,0.1,Oeste
+    400,2.5,0.197,Sur
+    400,2.5,0.17,Sur
+    """
+  expected = plan_with("""
+    All phases,3000,0.19,,3000,4000,7000,0,1000,0.204666,6.14,1.33
+    Norte,1000,0.19,0.2,1000,2000,3000,0,1000,0.22,2.2,2
+    Oeste,1000,0.19,0.19,1000,1000,2000,0,0,0.197,1.97,1
+    Sur,1000,0.19,0.19,1000,1000,2000,0,0,0.197,1.97,1
+    """)
+  with_tool(() => {
+    expect run_command("plan - --mill 1000 --break-even 0.19 --cutoff-step 0.05", input: table)
+      == expected
+  })
+}
+
 test "--cutoff-step is taken up to its limits, and no further" with scenarios {
   command = "{each("plan", "chart")} in --mill 1500 --cutoff-step"
   with_tool(() => {
