@@ -39,6 +39,13 @@ pub fn supply(curve: Curve, demand: Demand, break_even: Grade?, step: Step? = no
     }
   }
 
+  // No higher multiple of the step fills the mill, even if it has stopped at the break-even grade.
+  claim if step is some(size) and result is :fills(working) {
+    every cutoff: Grade {
+      if cutoff > working and cutoff.units % size.units == 0 { curve.at(cutoff).ore < demand }
+    }
+  }
+
   // It's a multiple of the step, unless that would send a block below the break-even grade.
   claim if step is some(size) and result is :fills(working) and working.units % size.units != 0 {
     break_even == working and any block in curve.blocks {
@@ -60,7 +67,8 @@ pub fn supply(curve: Curve, demand: Demand, break_even: Grade?, step: Step? = no
       and rock.ore_grams(curve.blocks, least) >= (demand - result.shortfall()) * 1_000_000
   }
 
-  claim if step is none and break_even is some(least) { result.lowest_sent(least) >= least }
+  // No cutoff is below the break-even grade, with any step or with none.
+  claim if break_even is some(least) { result.lowest_sent(least) >= least }
 
   least = break_even else 0
   if curve.highest_cutoff(demand * grams_per_tonne) is some(highest) and highest >= least {
