@@ -1,13 +1,13 @@
 # Notes
 
 ## Open questions about the spec
-- What should a working cutoff be when rounding down would send the mill blocks below the break-even grade? With a cutoff of 0.197, a break-even grade of 0.193293 and steps of 0.05, the ticket asks for 0.15, but rule 14 forbids sending a block of 0.17, and 0.2 doesn't fill the mill. For now the cutoff stops at the break-even grade, though that isn't a multiple of the step. If the phase has no such block, it's 0.15, as the ticket asks. Should it stop at break-even then too?
+None.
 
 ## Rules that must always hold
 1. Ore and waste add up to the total, in whole tonnes, at every cutoff.
 2. A block is ore exactly when its grade is at least the cutoff, so blocks of equal grade switch together, whatever their order in the table.
 3. Raising the cutoff never increases the tonnage or lowers the average grade.
-4. The cutoff marked for a phase fills the mill. Without `--cutoff-step` no higher cutoff does, and with it a cutoff one step higher doesn't.
+4. The cutoff marked for a phase fills the mill. Without `--cutoff-step` no higher cutoff does, and with it no higher multiple of the step does. No cutoff is below the break-even grade, and a working cutoff stops there only when no higher multiple fills the mill.
 5. A phase that can't fill the mill, or could only with rock below the break-even grade, gets no cutoff, and is labeled with the tonnes that it lacks.
 6. The ticks of a chart's three vertical axes sit on the same grid lines, and no curve runs off its axis.
 7. No row of the table is silently dropped or misread. A bad one stops the run, and its line is named.
@@ -26,7 +26,7 @@
 - Only sums are rounded to whole tonnes, and downward, so that ore is never overstated. So the tonnes for all phases together can exceed the sum of the phases' tonnes, by less than a tonne for each phase.
 - A block that's exactly at the cutoff is ore, and one that's exactly at the break-even grade is worth milling.
 - A phase keeps its highest cutoff if that's at or above the break-even grade. Otherwise it's short, and sends the mill just its blocks at or above break-even. With no break-even grade, a short phase sends every block. The shortfall is the demand less the whole tonnes that are sent.
-- With `--cutoff-step`, the highest cutoff is rounded down to a multiple of the step, and the phase sends its blocks at or above this working cutoff. If any of those, even one that weighs nothing, is below the break-even grade, the working cutoff is the break-even grade instead. The step never changes whether a phase is short, or by how much.
+- With `--cutoff-step`, a phase sends its blocks at or above the working cutoff. The step never changes whether a phase is short, or by how much.
 - In the plan, the demand and the shortfall of "All phases" are the sums of the phases', so one phase's surplus never hides another's shortfall. Its other figures come from all the blocks together, each sent or not as its own phase decides, and are rounded once.
 - Numbers in the table are rounded to six decimal places, so 0.30000000000000004 and 0.3 are one grade. It's the rounded grade that's compared with a cutoff or the break-even grade. A block is weighed to the nearest gram.
 - An empty cell, or a code such as -99 for an unknown grade, stops the run. A row whose cells are all empty is skipped. A block of no volume or density is accepted, and weighs nothing.

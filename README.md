@@ -35,7 +35,7 @@ Rock below the break-even grade never counts toward filling the mill. A phase wh
 ## Working cutoffs
 `chart` and `plan` take `--cutoff-step GRADE`, above 0 and at most 100, with up to six decimal places. Each phase's cutoff is then rounded down to a multiple of the step, so that the mill is still filled. In steps of 0.05, 0.488 becomes 0.45, and 0.04 becomes 0. The phase sends its blocks at or above this working cutoff, and the plan's figures and the chart's marks follow from that. A short phase stays as it is.
 
-Rounding never sends the mill a block that's below the break-even grade. Where it would, the working cutoff is the break-even grade itself, which isn't a multiple of the step. So a working cutoff is below break-even only if the phase has no block from there up to break-even.
+Rounding never goes below the break-even grade. The working cutoff is the highest multiple of the step that fills the mill, or the break-even grade if that's higher, whatever blocks lie between. With a break-even grade of 0.19 and steps of 0.05, 0.22 becomes 0.2, and 0.197 becomes 0.19.
 
 ## The table
 It's a CSV file in UTF-8, with these columns in any order. Other columns are ignored. The example's blocks are made up.
@@ -66,8 +66,9 @@ The proofs cover the calculations, in every run that finishes. Reading the table
 
 **The mill**
 - Each phase is charted or planned with its `--mill-for`, or with `--mill` if it has none. These options are refused just when a phase has neither, or `--mill-for` names a phase twice or one that isn't there.
-- Without `--cutoff-step`, the cutoff that's found for a phase fills the mill, and no higher one does. It's never below the break-even grade.
-- A working cutoff fills the mill, and a cutoff one step higher doesn't. It's either a multiple of `--cutoff-step` or the break-even grade. That it stops at break-even only when rounding down would send a block below that grade is only tested.
+- Without `--cutoff-step`, the cutoff that's found for a phase fills the mill, and no higher one does.
+- A working cutoff fills the mill, and no higher multiple of `--cutoff-step` does. It's either a multiple of the step or the break-even grade, so it stops at break-even only when no higher multiple fills the mill.
+- No cutoff is below the break-even grade, with any step or with none.
 - If a phase has no cutoff, the shortfall is what the mill still lacks with every block at or above break-even sent to it, or every block at all if there's no such grade.
 
 **The break-even grade**

@@ -336,7 +336,7 @@ test "a working cutoff sends no block that loses money" with scenarios {
   expected = plan_with("""
     All phases,2000,0.193293,,3000,2000,5000,0,0,0.196333,5.89,0.67
     Norte,1000,0.193293,0.193293,2000,1000,3000,0,0,0.196,3.92,0.5
-    Sur,1000,0.193293,0.15,1000,1000,2000,0,0,0.197,1.97,1
+    Sur,1000,0.193293,0.193293,1000,1000,2000,0,0,0.197,1.97,1
     """)
   with_tool(() => {
     expect run_command("plan - --mill 1000 {prices} --cutoff-step 0.05", input: table) == expected

@@ -46,11 +46,9 @@ pub fn supply(curve: Curve, demand: Demand, break_even: Grade?, step: Step? = no
     }
   }
 
-  // It's a multiple of the step, unless that would send a block below the break-even grade.
+  // It's a multiple of the step, or else the break-even grade.
   claim if step is some(size) and result is :fills(working) and working.units % size.units != 0 {
-    break_even == working and any block in curve.blocks {
-      working.units / size.units * size.units <= block.grade.units < working.units
-    }
+    break_even == working
   }
 
   // Rounding never promises the mill rock that isn't there, even by a gram.
@@ -73,21 +71,15 @@ pub fn supply(curve: Curve, demand: Demand, break_even: Grade?, step: Step? = no
   least = break_even else 0
   if curve.highest_cutoff(demand * grams_per_tonne) is some(highest) and highest >= least {
     size = step else return :fills(highest)
-    return :fills(working_cutoff(curve, highest, size, least))
+    return :fills(working_cutoff(highest, size, least))
   }
 
   :short(demand - curve.at(least).ore)
 }
 
-// Rounds down to a multiple of the step, unless that would send the mill a block that loses money.
-// No higher multiple fills the mill, so then it stops at the break-even grade.
-fn working_cutoff(curve: Curve, highest: Grade, step: Step, break_even: Grade) -> Grade {
-  rounded = Measure.units(highest.units - highest.units % step.units)
-  if rounded < break_even and curve.blocks.any(block => rounded <= block.grade < break_even) {
-    return break_even
-  }
-
-  rounded
+// Rounds down to a multiple of the step, but never past the break-even grade.
+fn working_cutoff(highest: Grade, step: Step, break_even: Grade) -> Grade {
+  max(Measure.units(highest.units - highest.units % step.units), break_even)
 }
 
 spec fn sends_none_below(least: Grade, curve: Curve, cutoff: Grade) -> Bool {

@@ -39,11 +39,10 @@ test "a working cutoff is rounded down to a multiple of the step" {
   expect rounded(100, 100) == 100 and rounded(99.999999, 100) == 0
 }
 
-test "a working cutoff stops at the break-even grade just if it would send a poorer block" {
-  (poorest, expected): (Grade, Grade) =
-    each((0.149999, 0.15), (0.15, 0.19), (0.189999, 0.19), (0.19, 0.15))
+test "a working cutoff stops at the break-even grade, whatever blocks lie between" {
+  poorest: Grade = each(0.149999, 0.15, 0.189999, 0.19)
   curve = Curve([block(100, 0.197), block(each(0, 50), poorest)])
-  expect supply(curve, 100, 0.19, 0.05) == :fills(expected)
+  expect supply(curve, 100, 0.19, 0.05) == :fills(0.19)
 }
 
 test "rounding doesn't fill a short phase with rock below the break-even grade" {

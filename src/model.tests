@@ -150,9 +150,11 @@ pub fn worth_milling(blocks: [Block], break_even: Int?) -> List<Block> {
 pub fn cutoff_of(blocks: [Block], demand: Int, break_even: Int?, step: Int?) -> Int? {
   highest = try highest_cutoff(worth_milling(blocks, break_even), demand)
   size = step else return highest
-  multiple = highest / size * size
-  flagged = blocks.filter(block => block.grade.units >= multiple)
-  if worth_milling(flagged, break_even) == flagged { multiple } else { break_even }
+
+  // The highest multiple that fills the mill, or the break-even grade if that's higher.
+  multiples = blocks.map(block => block.grade.units / size * size)
+  filling = try multiples.filter(multiple => figures_at(blocks, multiple).ore >= demand).max()
+  if break_even is some(grade) and grade > filling { grade } else { filling }
 }
 
 fn outcome_of(phase: Phase, demand: Int, break_even: Int?, step: Int?) -> Outcome {

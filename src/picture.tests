@@ -262,7 +262,7 @@ test "any mine's chart reads true in working steps" (
   _ = draw_and_check(phases, demands, up_to, break_even?.grade(), step.size())
 }
 
-test "a working cutoff reads true at 0, between blocks, and on either side of break-even" {
+test "a working cutoff reads true at 0, between blocks, above break-even and on it" {
   phases = [
     Phase { name: "A", blocks: [block(1000, 0.197), block(1000, 0.195), block(1000, 0.17)] },
     Phase { name: "B", blocks: [block(1000, 0.197), block(1000, 0.1)] },
