@@ -657,6 +657,36 @@ test "a phase can't pass for the whole mine, even if it's the only one" with sce
   })
 }
 
+const stray_quote =
+  "a cell spans lines and holds a row's worth of separators, so a stray quote may have joined rows"
+
+test "ditto marks are refused, as a note or as a phase" with scenarios {
+  table = each(
+    "volume,density,grade,phase,note\n100,2,1,A,oxide\n{"100,2,1,A,\"\n".repeat(4)}",
+    "volumen;densidad;ley;fase\r\n200;2,5;1;Fase 1\r\n200;2,5;0,8;\"\r\n200;2,5;0,6;\"\r\n",
+  )
+  command = each("plan - --mill 1000", "chart - --mill 1000", "sweep -")
+  with_tool(() => {
+    expect run_command(command, input: table) == refused(1, "line 3: {stray_quote}")
+  })
+}
+
+test "a note may span lines, or hold many separators on one" with scenarios {
+  table = """
+    volume,density,grade,phase,note
+    200,2.5,1,Totoral,"oxide, wet, soft,
+    see the log"
+    200,2.5,0.6,Totoral,"total, a, b, c, d"
+    """
+  expected = plan_with("""
+    All phases,1000,,,1000,0,1000,0,,0.8,8,0
+    Totoral,1000,,0.6,1000,0,1000,0,,0.8,8,0
+    """)
+  with_tool(() => {
+    expect run_command("plan - --mill 1000", input: table) == expected
+  })
+}
+
 test "the options reach the picture" with scenarios {
   with_tool(() => {
     svg = run_command("chart in --mill-for F2=300 --mill 4000 --up-to 7").stdout
