@@ -1,7 +1,7 @@
 # Notes
 
 ## Open questions about the spec
-None.
+- Rule 7 says that stray quotes never lose a block in silence, but a cell of several lines with fewer separators than the headings have is to be read as a note. Under five headings, the row `100,2,1,A,"` and then the short row `100,2,1,"` make just such a note, and the second row is lost. For now that's accepted, and README.md gives it as a limit. Should every cell of several lines be refused instead?
 
 ## Rules that must always hold
 1. Ore and waste add up to the total, in whole tonnes, at every cutoff.
@@ -10,7 +10,7 @@ None.
 4. The cutoff marked for a phase fills the mill. Without `--cutoff-step` no higher cutoff does, and with it no higher multiple of the step does. No cutoff is below the break-even grade, and a working cutoff stops there only when no higher multiple fills the mill.
 5. A phase that can't fill the mill, or could only with rock below the break-even grade, gets no cutoff, and is labeled with the tonnes that it lacks.
 6. The ticks of a chart's three vertical axes sit on the same grid lines, and no curve runs off its axis.
-7. No row of the table is silently dropped or misread. A bad one stops the run, and its line is named.
+7. No row of the table is silently dropped or misread. A bad one stops the run, and its line is named. Stray quotes never lose a block in silence.
 8. "All phases" holds exactly the blocks of the phases, and each phase is measured against its own demand.
 9. Read off the axes' own labels and units, a chart's curves and marks give the true figures.
 10. Names that differ only in the width of their spaces, invisible characters or how an accent is saved are one phase, and every phase's card shows its whole name.
@@ -29,7 +29,8 @@ None.
 - With `--cutoff-step`, a phase sends its blocks at or above the working cutoff. The step never changes whether a phase is short, or by how much.
 - In the plan, the demand and the shortfall of "All phases" are the sums of the phases', so one phase's surplus never hides another's shortfall. Its other figures come from all the blocks together, each sent or not as its own phase decides, and are rounded once.
 - Numbers in the table are rounded to six decimal places, so 0.30000000000000004 and 0.3 are one grade. It's the rounded grade that's compared with a cutoff or the break-even grade. A block is weighed to the nearest gram.
-- An empty cell, or a code such as -99 for an unknown grade, stops the run. A row whose cells are all empty is skipped. A block of no volume or density is accepted, and weighs nothing.
+- An empty cell, or a code such as -99 for an unknown grade, stops the run. A row whose cells are all empty is skipped, but a cell that holds the table's separator, even a tab, isn't empty. A block of no volume or density is accepted, and weighs nothing.
+- In a row that spans lines, a line looks like a whole row if, with its quotes left out, it has as many cells as there are headings, and at least three of them are numbers, empty, or the headings that we read. A CR alone counts as a line break there.
 - The separator is whichever of a comma, a semicolon, a tab or a bar splits the first row that isn't empty into the four headings.
 - Headings ignore case. Phase names, in the table and in `--mill-for`, ignore what can't be seen: spaces around them, the kind and number of spaces between words, invisible characters, and whether an accent is saved apart from its letter. Whether there is a space counts, so "Allphases" is a name that a phase may have. Phases are listed by name, with "Fase 2" or "Fase 002" before "Fase 10".
 - A chart or a plan needs a demand for every phase. `--mill-for` is refused if it names a phase that isn't in the table, or names one twice.

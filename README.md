@@ -49,6 +49,10 @@ It's a CSV file in UTF-8, with these columns in any order. Other columns are ign
 
 A table in which two names differ only in case, such as "Fase 1" and "FASE 1", is refused, with both spellings and the line where the second first appears. Names that differ in an accent, such as "Cañón" and "Canon", are two phases. `--mill-for` needs the table's own case.
 
+**Stray quotes.** Two lone `"`, such as ditto marks, would make one cell of all the rows between them. So a cell in any column, or a heading, is refused if it spans lines and holds at least as many of the table's separators as there are between the headings. With five columns, that's four or more. The message names the line where its row begins. Stray quotes in different columns can share those separators among several cells, so a row is also refused if, without its quotes, two of its lines each look like a whole row. Other notes of several lines are read as notes, and a note on one line may hold any number of separators. The rule has two limits:
+- A real note of several lines is refused if it has that many separators. Put it on one line, or take some out.
+- Stray quotes that take in fewer separators can't be told from a note, and still hide a row. That takes a line that doesn't look like a whole row, as when `100,2,1,A,"` is followed by the short `100,2,1,"`, or else a table in which the headings and every row are each joined to a neighbor.
+
 A table that's separated by semicolons takes decimal commas, as a Chilean spreadsheet writes it. Any other takes decimal points. Thousands separators are refused. The blocks may weigh up to 10¹² t in all. Ten million of them take a few seconds and about 1.2 GB.
 
 ## What's proved
@@ -90,7 +94,7 @@ The proofs cover the calculations, in every run that finishes. Reading the table
 - A plot's three vertical axes have the same number of ticks, and each reaches as high as its points. The axis of ore also reaches the mill's demand. The demand, the cutoff, the shortfall and the break-even grade are marked on the same plot that's drawn.
 
 ## What's only tested
-- **Reading the table** and grouping its blocks by phase. Generated tables, with different separators and orders of columns, have to give back every row, or name the line of the bad one. A generated name has to give the same chart however its spaces and accents are saved, and numbered phases have to come in order. A table of generated names has to be refused just when one changes case or is "All phases", and at that line.
+- **Reading the table** and grouping its blocks by phase. Generated tables, with different separators and orders of columns, have to give back every row, or name the line of the bad one. With stray quotes in rows that are otherwise whole, they have to be refused or give back every block. A generated name has to give the same chart however its spaces and accents are saved, and numbered phases have to come in order. A table of generated names has to be refused just when one changes case or is "All phases", and at that line.
 - **The SVG.** Tests read the finished chart as a person does, taking each scale from its labels and its unit. They compare the headings, the curves, the marks and the stated figures with a plain model, on generated mines.
 - **That no text on a card overlaps another or leaves the card,** on generated mines, with the longest figures, and with the break-even grade on or near the cutoff. The tests don't render the picture. They measure each text by the SVG's style sheet and the widths of Helvetica and Arial, so they don't cover another font, or a long name in characters wider than W.
 - **The choice of axes:** that ticks are round, that little room is wasted, and where the chart ends by default.

@@ -59,8 +59,9 @@ fn parse_rows(text: Str) -> List<Phase> {
 
   // A named reader would refuse a short row of empty cells, or two ignored columns with one name.
   var rows = csv.reader(text, notation.separator)
-  _ = next_filled(edit rows)
+  _ = next_filled(edit rows, notation.separator)
   width = rows.row.size
+  refuse_joined_rows(rows, notation.separator, width)
   layout = Layout {
     volume: find_column(rows, :volume),
     density: find_column(rows, :density),
@@ -71,12 +72,13 @@ fn parse_rows(text: Str) -> List<Phase> {
 
   var blocks_by_phase = Map<Text, List<Block>>(), total: Grams = 0
   var names_by_key = Map<Text, Text>()
-  while next_filled(edit rows) {
+  while next_filled(edit rows, notation.separator) {
     invariant not names_by_key.has(unicode.name_key(whole_mine))
     invariant every known, _ in blocks_by_phase {
       names_by_key.get(unicode.name_key(known)) == known
     }
 
+    refuse_joined_rows(rows, notation.separator, width)
     if rows.row.size != width {
       fail problem(rows, "a row has a different number of cells than the header")
     }
@@ -120,13 +122,47 @@ fn add_name(edit names_by_key: Map<Text, Text>, name: Str, rows: csv.Reader) {
 }
 
 // Moves to the next row that has anything in it, or returns false if there's none. A spreadsheet
-// writes a row of empty cells for a blank line.
-fn next_filled(edit rows: csv.Reader) -> Bool {
+// writes a row of empty cells for a blank line. A cell that holds the separator isn't empty, or a
+// row of ditto marks between tabs would be skipped.
+fn next_filled(edit rows: csv.Reader, separator: csv.Separator) -> Bool {
   while rows.next() {
-    if not rows.row.all(cell => cell.is_blank()) { return true }
+    if rows.row.any(cell => not cell.is_blank() or cell.has(separator)) { return true }
   }
 
   false
+}
+
+const line_breaks = ascii_set("\r\n")
+
+// Stray quotes, such as ditto marks, can join two rows into one that's good CSV with `width` cells.
+// Two in one column put a whole row's separators in one cell. Several in different columns can
+// share those among cells, but then the lines still look like rows.
+fn refuse_joined_rows(rows: csv.Reader, separator: csv.Separator, width: Size) {
+  if not rows.row.any(spans_lines) { return }
+
+  has_row_in_cell = rows.row.any(cell => {
+    spans_lines(cell) and cell.bytes.count(byte => byte == separator) >= width - 1
+  })
+
+  unquoted = rows.row.join("{Char(separator)}").replace("\"", "")
+  whole_rows = unquoted.split_in(line_breaks).count(line => looks_like_row(line, separator, width))
+  if has_row_in_cell or whole_rows > 1 {
+    sign = "a cell spans lines and a row's worth of separators is in quotes"
+    fail problem(rows, "{sign}, so a stray quote may have joined rows")
+  }
+}
+
+fn spans_lines(cell: Str) -> Bool { cell.bytes.find_in(line_breaks) is not none }
+
+// A row has a volume, a density and a grade, or their headings. A ditto mark leaves an empty cell.
+fn looks_like_row(line: Str, separator: csv.Separator, width: Size) -> Bool {
+  cells = line.split(separator).map(cell => cell.trim().replace(",", "."))
+  cells.size == width
+    and 3 <= cells.count(cell => {
+      cell.is_empty()
+        or cell.to_float() is not none
+        or Column.all.any(column => column.is_named(cell))
+    })
 }
 
 const separators: List<csv.Separator> = [',', ';', '\t', '|']
@@ -140,7 +176,7 @@ fn find_separator(text: Str) -> csv.Separator {
 
 fn splits_headings(text: Str, separator: csv.Separator) -> Bool {
   var rows = csv.reader(text, separator)
-  _ = next_filled(edit rows) catch csv.ParseError(_) { return false }
+  _ = next_filled(edit rows, separator) catch csv.ParseError(_) { return false }
   Column.all.all(column => rows.row.any(heading => column.is_named(heading)))
 }
 

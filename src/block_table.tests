@@ -261,14 +261,14 @@ fn Style.line_with(self, take cells: List<Text>, strays: [Stray]) -> Text {
 // Each line after the headings is a block, as a person reads the table.
 test "stray quotes never lose a block in silence" (
   in_header: Stray?,
-  rows: List<(Row, Stray?, Stray?)>,
+  rows: List<(Row, [Stray?; 3])>,
   style: Style,
 ) {
   headings: List<Text> = ["volume", "density", "grade", "phase", "note"]
   var lines: List<Text> = [style.line_with(headings, [in_header].filter_map(stray => stray))]
-  for (row, first, second) in rows {
+  for (row, strays) in rows {
     cells = style.cells(Row { ..row, before: :nothing })
-    lines.push(style.line_with(cells, [first, second].filter_map(stray => stray)))
+    lines.push(style.line_with(cells, strays.filter_map(stray => stray)))
   }
 
   // The first fault hides all that's after it, so try each run of rows. One row is left untouched,
@@ -309,7 +309,7 @@ test "two ditto marks in any column are refused where the first is" (
   expect reason.starts_with("{start.count("\n") + 1}: ") and reason.contains("stray quote")
 }
 
-test "a cell is refused just if it spans lines and has as many separators as the headings" {
+test "a note is refused just if it spans lines and has as many separators as the headings" {
   style = Style { dialect: each(Dialect.all), turn: each(0, 4), top: [:nothing, :nothing] }
   (width, count) = each((5, 3), (5, 4), (5, 9), (8, 6), (8, 7))
   line_break = each("", "\n", "\r\n", "\r")
@@ -324,4 +324,18 @@ test "a cell is refused just if it spans lines and has as many separators as the
   } else {
     expect reason == "accepted"
   }
+}
+
+test "stray quotes that share a row's separators among several cells are refused" {
+  top = "volume,density,grade,phase,a,b,c"
+  dittos = "1,2,1,\",\",\",z\n1,2,1,A,x,y,z\n"
+  expect refusal("{top}\n1,2,1,A,\",y,z\n{dittos}").starts_with("2: a cell spans lines")
+  expect refusal("volume,density,grade,phase,\",b,c\n{dittos}").starts_with("1: a cell spans lines")
+}
+
+test "real notes may have a row's worth of separators between them" {
+  notes =
+    each("\"a,b\nc,d\",\"e,f,g,h\"", "\"a,b,c\nd\",\"e,f,g\nh,i\"", "\"a,b,c\",\"d,e,f\ng,h\"")
+  expect refusal("volume,density,grade,phase,x,y\n1,2,1,A,{notes}") == "accepted"
+  expect refusal("x,y,volume,density,grade,phase\n{notes},1,2,1,A") == "accepted"
 }

@@ -657,8 +657,7 @@ test "a phase can't pass for the whole mine, even if it's the only one" with sce
   })
 }
 
-const stray_quote =
-  "a cell spans lines and holds a row's worth of separators, so a stray quote may have joined rows"
+const stray_quote = "a cell spans lines and a row's worth of separators is in quotes, so a stray quote may have joined rows"
 
 test "ditto marks are refused, as a note or as a phase" with scenarios {
   table = each(
