@@ -657,6 +657,15 @@ test "a phase can't pass for the whole mine, even if it's the only one" with sce
   })
 }
 
+test "a row of totals is refused, and not counted as rock" with scenarios {
+  table = "volume,density,grade,phase\n200,2.5,1,A\n200,2.5,0.6,A\n400,2.5,0.8,Total general\n"
+  command = each("plan - --mill 1000", "chart - --mill 1000", "sweep -")
+  with_tool(() => {
+    expect run_command(command, input: table)
+      == refused(1, `line 4: the phase is "Total general", which looks like a row of totals`)
+  })
+}
+
 const stray_quote = "a cell spans lines and a row's worth of separators is in quotes, so a stray quote may have joined rows"
 
 test "ditto marks are refused, as a note or as a phase" with scenarios {
