@@ -46,10 +46,11 @@ pub fn parse(text: Str) -> List<Phase> fails BadTable {
   }
 }
 
-// No name can be taken for another, or for the whole mine's.
+// No name can be taken for another, for the whole mine's, or for that of a row of totals.
 pub spec fn has_clear_names(phases: [Phase]) -> Bool {
   phases.all_distinct(phase => unicode.name_key(phase.name))
     and every phase in phases { unicode.name_key(phase.name) != unicode.name_key(whole_mine) }
+    and every phase in phases { not phase.name.lower_ascii().contains("total") }
 }
 
 fn parse_rows(text: Str) -> List<Phase> {

@@ -128,6 +128,26 @@ test "a name may be close to the whole mine's" {
   expect refusal("{header}1,1,1,{name}") == "accepted"
 }
 
+test "a row of totals is refused, however it's typed and whatever its figures" (
+  above: List<Name>,
+  typing: Typing,
+) {
+  rows = above.map(name => typing.row(name.small)).join("")
+  (prefix, suffix) = each(("", ""), ("Sub", ""), ("Fase 1 ", ""), ("", "es"), ("(", " año)"))
+  seen = "{prefix}{typing.seen("total", "TOTAL")}{suffix}"
+  written = each(seen, seen.char_list().map(letter => "{letter}\u{200b}").join(""))
+
+  // A spreadsheet leaves a total's density and grade empty, or adds them up.
+  row = typing.row(written).replace("1,1,1", each("1,1,1", "400,,", "2e9,250,180"))
+  expect refusal("{header}{rows}{row}{rows}")
+    == "{above.size + 2}: the phase is \"{seen}\", which looks like a row of totals"
+}
+
+test "any other name is a phase, even if it may be a sum" {
+  name = each("Suma", "-99", "Totoral", "Tota", "To tal", "Tótal", "Totaĺ")
+  expect parse("{header}1,1,1,{name}").map(phase => phase.name) == [name]
+}
+
 test "a bad cell is refused with its line" {
   grade = each("-99", "100.1", "", "nan", "1e400", "1e30", "0.5%")
   expect refusal("{header}1,1,1,A\n1,1,{grade},A")

@@ -20,6 +20,9 @@ pub type Deposit { pub readonly whole: Part, pub readonly phases: List<Part> }
     unicode.name_key(phase.name) != unicode.name_key(@whole.name)
   }
 
+  // No phase has "total" in its name, in any case, as a row of totals does.
+  claim every phase in @phases { not phase.name.lower_ascii().contains("total") }
+
 pub fn Deposit.parse(text: Str) -> Deposit {
   claim if succeeds {
     last block_table.parse(read) returned phases and read == text and has_phases(result, phases)
