@@ -14,7 +14,7 @@
 8. "All phases" holds exactly the blocks of the phases, and each phase is measured against its own demand.
 9. Read off the axes' own labels and units, a chart's curves and marks give the true figures.
 10. Names that differ only in the width of their spaces, invisible characters or how an accent is saved are one phase, and every phase's card shows its whole name.
-11. No two phases in a chart, a sweep or a plan have names that differ only in case, and only the whole mine is called "All phases".
+11. No two phases in a chart, a sweep or a plan have names that differ only in case, only the whole mine is called "All phases", and no phase's name contains "total" in any case.
 12. The same blocks give the same names and figures in the sweep and in the plan, however the table is separated.
 13. Every figure on a card can be read, and no text on a card hides another.
 14. No block below the break-even grade is ever counted toward filling the mill, and with a price given, no block sent to the mill loses money.

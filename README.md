@@ -45,9 +45,13 @@ It's a CSV file in UTF-8, with these columns in any order. Other columns are ign
 | volume | volumen | m³, from 0 to 1,000,000,000 |
 | density | densidad | t/m³, from 0 to 25 |
 | grade | ley | percent copper, from 0 to 100 |
-| phase | fase | a name, but not "All phases" in any case, which is the whole mine's |
+| phase | fase | a name, but not "All phases" in any case, which is the whole mine's, and none that contains "total" |
 
 A table in which two names differ only in case, such as "Fase 1" and "FASE 1", is refused, with both spellings and the line where the second first appears. Names that differ in an accent, such as "Cañón" and "Canon", are two phases. `--mill-for` needs the table's own case.
+
+**Rows of totals.** A phase whose name contains "total" in any case, such as "TOTAL", "Subtotal" or "Fase 1 Total", is refused with its line, since it looks like a row of totals. Only the name is judged, which has two limits:
+- A real phase can't have those letters in its name, even in a longer word such as "Totalidad". Rename it.
+- A row of totals under any other name, such as "Suma", "-99" or a real phase's, is counted as rock if its figures could be a block's. So is one that says "Total" only in a column that's ignored.
 
 **Stray quotes.** Two lone `"`, such as ditto marks, would make one cell of all the rows between them. So a cell in any column, or a heading, is refused if it spans lines and holds at least as many of the table's separators as there are between the headings. With five columns, that's four or more. The message names the line where its row begins. Stray quotes in different columns can share those separators among several cells, so a row is also refused if, without its quotes, two of its lines each look like a whole row. Other notes of several lines are read as notes, and a note on one line may hold any number of separators. The rule has two limits:
 - A real note of several lines is refused if it has that many separators. Put it on one line, or take some out.
@@ -59,7 +63,7 @@ A table that's separated by semicolons takes decimal commas, as a Chilean spread
 The proofs cover the calculations, in every run that finishes. Reading the table and the options, and writing the results as SVG or CSV, are only tested, except where a rule below says more.
 
 **The names**
-- No two phases have names that differ only in case. Only the whole mine is called "All phases", in any case. Tidying a name's spaces, and which tables are refused, are only tested.
+- No two phases have names that differ only in case. Only the whole mine is called "All phases", in any case. No phase's name contains "total", in any case. Tidying a name's spaces, and which tables are refused, are only tested.
 
 **The figures**
 - Ore and waste add up to the total, in whole tonnes, at every cutoff.
@@ -94,7 +98,7 @@ The proofs cover the calculations, in every run that finishes. Reading the table
 - A plot's three vertical axes have the same number of ticks, and each reaches as high as its points. The axis of ore also reaches the mill's demand. The demand, the cutoff, the shortfall and the break-even grade are marked on the same plot that's drawn.
 
 ## What's only tested
-- **Reading the table** and grouping its blocks by phase. Generated tables, with different separators and orders of columns, have to give back every row, or name the line of the bad one. With stray quotes in rows that are otherwise whole, they have to be refused or give back every block. A generated name has to give the same chart however its spaces and accents are saved, and numbered phases have to come in order. A table of generated names has to be refused just when one changes case or is "All phases", and at that line.
+- **Reading the table** and grouping its blocks by phase. Generated tables, with different separators and orders of columns, have to give back every row, or name the line of the bad one. With stray quotes in rows that are otherwise whole, they have to be refused or give back every block. A generated name has to give the same chart however its spaces and accents are saved, and numbered phases have to come in order. A table of generated names has to be refused just when one changes case or is "All phases", and at that line. A generated row of totals has to be refused as one, whatever its figures.
 - **The SVG.** Tests read the finished chart as a person does, taking each scale from its labels and its unit. They compare the headings, the curves, the marks and the stated figures with a plain model, on generated mines.
 - **That no text on a card overlaps another or leaves the card,** on generated mines, with the longest figures, and with the break-even grade on or near the cutoff. The tests don't render the picture. They measure each text by the SVG's style sheet and the widths of Helvetica and Arial, so they don't cover another font, or a long name in characters wider than W.
 - **The choice of axes:** that ticks are round, that little room is wasted, and where the chart ends by default.

@@ -77,6 +77,7 @@ fn parse_rows(text: Str) -> List<Phase> {
     invariant not names_by_key.has(unicode.name_key(whole_mine))
     invariant every known, _ in blocks_by_phase {
       names_by_key.get(unicode.name_key(known)) == known
+        and not known.lower_ascii().contains("total")
     }
 
     refuse_joined_rows(rows, notation.separator, width)
@@ -84,9 +85,11 @@ fn parse_rows(text: Str) -> List<Phase> {
       fail problem(rows, "a row has a different number of cells than the header")
     }
 
-    block = layout.block(rows)
-    total = Grams.of(total + block.grams)
-      else fail problem(rows, "the blocks weigh more than {rock.max_tonnes.with_commas()} t in all")
+    block = layout.block(rows, edit total) catch e {
+      // A row of totals seldom has a block's figures, so its name tells more about what's wrong.
+      refuse_totals(phase_name.tidy(rows.row[layout.phase]), rows)
+      fail e
+    }
 
     // Tidying a name is slow, and nearly every row has one that's already known.
     if edit blocks_by_phase.get(rows.row[layout.phase]) is some(blocks) {
@@ -109,6 +112,7 @@ fn parse_rows(text: Str) -> List<Phase> {
 // Records the name of a new phase. One that differs from another only in case is refused, since we
 // can't tell which spelling was meant.
 fn add_name(edit names_by_key: Map<Text, Text>, name: Str, rows: csv.Reader) {
+  refuse_totals(name, rows)
   key = unicode.name_key(name)
   if key == unicode.name_key(whole_mine) {
     rule = "\"{whole_mine}\" is the name of the whole mine"
@@ -120,6 +124,12 @@ fn add_name(edit names_by_key: Map<Text, Text>, name: Str, rows: csv.Reader) {
   }
 
   names_by_key[key] = name
+}
+
+fn refuse_totals(name: Str, rows: csv.Reader) {
+  if name.lower_ascii().contains("total") {
+    fail problem(rows, "the phase is \"{name}\", which looks like a row of totals")
+  }
 }
 
 // Moves to the next row that has anything in it, or returns false if there's none. A spreadsheet
@@ -204,12 +214,17 @@ fn find_column(rows: csv.Reader, column: Column) -> Size {
   found else fail problem(rows, "no column is named {column.name} or {column.spanish}")
 }
 
-fn Layout.block(self, rows: csv.Reader) -> Block {
+// Reads the row's block, and adds its weight to `total`.
+fn Layout.block(self, rows: csv.Reader, edit total: Grams) -> Block {
   volume = Volume.of(@number(rows, @volume, :volume)) else fail bad_cell(rows, @volume, :volume)
   density =
     Density.of(@number(rows, @density, :density)) else fail bad_cell(rows, @density, :density)
   grade = Grade.of(@number(rows, @grade, :grade)) else fail bad_cell(rows, @grade, :grade)
-  Block { grams: weigh(volume, density), grade }
+  grams = weigh(volume, density)
+  total = Grams.of(total + grams)
+    else fail problem(rows, "the blocks weigh more than {rock.max_tonnes.with_commas()} t in all")
+
+  Block { grams, grade }
 }
 
 fn weigh(volume: Volume, density: Density) -> Grams {
