@@ -739,6 +739,18 @@ test "the chart is marked with the working cutoffs" with scenarios {
   })
 }
 
+test "the chart of a table with semicolons has decimal commas" with scenarios {
+  table = "volumen;densidad;ley;fase\n20000;2,5;1,16085;A\n40000;2,5;1,638;B\n"
+  with_tool(() => {
+    expect run_command("chart - --mill 50000 -o chart.svg", input: table) == CommandResult {}
+    svg = read_file("chart.svg") else panic("the chart wasn't saved")
+    expect svg.contains(">50.000 t of ore at 1,161% Cu (580,425 t of copper) and 0 t of waste<")
+    expect svg.contains(">Cutoff 1,16085%<") and svg.contains(">0,25<")
+    expect svg.contains("(1.638 t of copper)")
+    expect svg.contains(">The mill needs 50.000 t, and is filled at cutoffs up to 1,638% Cu, which")
+  })
+}
+
 test "the plan and the chart give each phase the same cutoff, tonnes and shortfall" (
   mine: Mine,
   shares: [Share; 3],
