@@ -751,6 +751,21 @@ test "the chart of a table with semicolons has decimal commas" with scenarios {
   })
 }
 
+fn options_for(
+  phases: [Phase],
+  shares: [Share; 3],
+  break_even: BreakEven?,
+  step: CutoffStep?,
+) -> Text {
+  var options = break_even.map(drawn => "--break-even {drawn.grade()}") else ""
+  if step is some(drawn) { options.add(" --cutoff-step {drawn.size()}") }
+  for at, demand in model.demands_of(phases, shares) {
+    options.add(" --mill-for '{phases[at].name}={demand}'")
+  }
+
+  options
+}
+
 test "the plan and the chart give each phase the same cutoff, tonnes and shortfall" (
   mine: Mine,
   shares: [Share; 3],
@@ -759,12 +774,7 @@ test "the plan and the chart give each phase the same cutoff, tonnes and shortfa
 ) with scenarios {
   phases = mine.phases()
   input = model.table_of(phases)
-  var options = break_even.map(drawn => "--break-even {drawn.grade()}") else ""
-  if step is some(drawn) { options.add(" --cutoff-step {drawn.size()}") }
-  for at, demand in model.demands_of(phases, shares) {
-    options.add(" --mill-for {phases[at].name}={demand}")
-  }
-
+  options = options_for(phases, shares, break_even, step)
   with_tool(() => {
     rows = csv.rows(run_command("plan - {options}", input: input).stdout, ',')
     cards = reading.read_chart(run_command("chart - {options}", input: input).stdout).cards
@@ -788,6 +798,45 @@ test "the plan and the chart give each phase the same cutoff, tonnes and shortfa
           text => text.starts_with("{ore} t of ore") and text.ends_with(" {waste} t of waste")
         )
       }
+    }
+  })
+}
+
+// Returns the SVG with points and commas exchanged in each number that it shows, outside of names.
+fn with_other_marks(svg: Str) -> Text {
+  svg.split('<')
+    .map(piece => {
+      (tag, some(text)) = piece.cut('>') else return "{piece}"
+      if tag is "style" | "title" | "/title" { return "{piece}" }
+
+      var shown = copy text.bytes
+      for at in 1..text.size - 1 {
+        if not (text[at - 1].is_digit() and text[at + 1].is_digit()) { continue }
+        if text[at] == '.' { shown[at] = ',' } else if text[at] == ',' { shown[at] = '.' }
+      }
+
+      "{tag}>{shown.utf8_lossy()}"
+    })
+    .join("<")
+}
+
+test "every number on a chart has its plan's decimal mark, and nothing else changes" (
+  mine: Mine,
+  shares: [Share; 3],
+  break_even: BreakEven?,
+  step: CutoffStep?,
+) with scenarios {
+  phases = mine.phases().map(phase => Phase { ..phase, name: "{phase.name} 1.5 2,500" })
+  options = options_for(phases, shares, break_even, step)
+  with_tool(() => {
+    with_points = run_command("chart - {options}", input: model.table_of(phases)).stdout
+    expect with_points.starts_with("<svg ")
+    for separator in [";", "\t", "|"] {
+      input = model.table_of(phases, separator)
+      has_commas = run_command("plan - {options}", input: input).stdout.starts_with("phase;")
+      expect has_commas == (separator == ";")
+      expect run_command("chart - {options}", input: input).stdout
+        == if has_commas { with_other_marks(with_points) } else { with_points }
     }
   })
 }
