@@ -18,7 +18,7 @@
 12. The same blocks give the same names and figures in the sweep and in the plan, however the table is separated.
 13. Every figure on a card can be read, and no text on a card hides another.
 14. No block below the break-even grade is ever counted toward filling the mill, and with a price given, no block sent to the mill loses money.
-15. For the same options, the plan and the chart give each phase the same cutoff, tonnes and shortfall.
+15. For the same options, the plan and the chart give each phase the same cutoff, tonnes and shortfall. A chart and its plan have the same decimal mark.
 16. In every row of the plan, ore and waste add up to the total, and the low-grade rock is part of the waste.
 
 ## Other rules

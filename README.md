@@ -8,14 +8,14 @@ Charts how much ore remains, and how rich it is, as a copper mine raises its cut
     tmp/orecurve plan examples/blocks.csv --mill 22000000 --cutoff-step 0.05
     tmp/orecurve sweep examples/blocks.csv --step 0.25
 
-**chart** draws an SVG of ore tonnage, average grade and contained copper, for the whole mine and for each phase, on three axes whose ticks line up. Each phase is marked with the highest cutoff that still fills the mill, or else labeled with its shortfall. `--mill` is the tonnes of ore that fill the mill during a phase, and `--mill-for` sets that for one phase. The chart goes on until every phase is down to about 1% of its rock, or as far as `--up-to GRADE`.
+**chart** draws an SVG of ore tonnage, average grade and contained copper, for the whole mine and for each phase, on three axes whose ticks line up. Each phase is marked with the highest cutoff that still fills the mill, or else labeled with its shortfall. `--mill` is the tonnes of ore that fill the mill during a phase, and `--mill-for` sets that for one phase. The chart goes on until every phase is down to about 1% of its rock, or as far as `--up-to GRADE`. If the table has semicolons, every number on the chart has a decimal comma, and a point where other charts have a comma between thousands, as in "50.000 t of ore at 1,161% Cu".
 
 **plan** takes the same `--mill` and `--mill-for`, and lists what the whole mine and each phase send to the mill, as CSV that's written like the sweep's. A row has the demand, the break-even grade, the cutoff, the ore, waste and total tonnes, the shortfall, the low-grade rock, the ore's average grade and copper, and the strip ratio.
 - The cutoff is empty for a short phase and for "All phases".
 - `low_grade_t` is the waste that's worth stockpiling: the whole tonnes at or above break-even, less the ore. With no break-even grade, it and `break_even_pct` are empty.
 - `strip_ratio` is waste ÷ ore, to two places with halves going up. It's empty if the ore is 0 t.
 
-**sweep** lists ore, waste and total tonnes, average grade and copper at each cutoff, as CSV. It has semicolons and decimal commas if the table has semicolons, and otherwise commas and decimal points. It begins with a byte-order mark just when the table does, so that a spreadsheet keeps the accents. Options always take a decimal point.
+**sweep** lists ore, waste and total tonnes, average grade and copper at each cutoff, as CSV. It has semicolons and decimal commas if the table has semicolons, and otherwise commas and decimal points. It begins with a byte-order mark just when the table does, so that a spreadsheet keeps the accents. Options always take a decimal point, and messages keep one form for every table.
 
 All three print unless they're given `-o FILE`, and read standard input if the table is `-`. The exit code is 1 for a bad table, 2 for a bad option or a file that can't be read, and 3 if the output can't be written. A closed pipe ends it quietly, with 141.
 
@@ -103,7 +103,7 @@ The proofs cover the calculations, in every run that finishes. Reading the table
 - **That no text on a card overlaps another or leaves the card,** on generated mines, with the longest figures, and with the break-even grade on or near the cutoff. The tests don't render the picture. They measure each text by the SVG's style sheet and the widths of Helvetica and Arial, so they don't cover another font, or a long name in characters wider than W.
 - **The choice of axes:** that ticks are round, that little room is wasted, and where the chart ends by default.
 - **The CSV of the sweep and of the plan,** which has to equal the model's on generated mines and names, for each separator, with and without a byte-order mark.
-- **That the finished plan and chart agree** on each phase's cutoff, tonnes and shortfall, on generated mines and steps.
+- **That the finished plan and chart agree** on each phase's cutoff, tonnes and shortfall, on generated mines and steps, and on the decimal mark. A chart with decimal commas has to differ from one with points in just the marks of its numbers.
 - **The command line and files:** reading the options, the exit codes, and that `--out` spares the table and is saved whole or not at all.
 - **Size.** A million blocks go through each command. The sweep, the plan, and the chart's cutoffs and shortfall, are compared with sums that are worked out separately.
 

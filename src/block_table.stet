@@ -22,6 +22,19 @@ pub fn notation_of(text: Str) -> Notation {
 
 pub fn Notation.has_decimal_comma(self) -> Bool { @separator == ';' }
 
+// Rewrites one number that has a decimal point, and any commas between thousands, with the marks
+// that the table's readers expect. The chart, the plan and the sweep all get their marks here.
+pub fn Notation.localize(self, take number: Text) -> Text {
+  if not @has_decimal_comma() { return number }
+  (whole, fraction) = number.cut('.')
+  var written = whole.replace(",", ".")
+  if fraction is some(digits) { written.add(",{digits}") }
+  written
+}
+
+pub fn Notation.plain(self, number: Measure) -> Text { @localize(rock.plain(number)) }
+pub fn Notation.in_thousands(self, number: Int) -> Text { @localize(number.with_commas()) }
+
 // A block's weight always fits in Grams at these limits. No rock is denser than 25 t/m³, so that
 // limit also catches a table in kg/m³.
 table Column | spanish: Str | expected: Str {

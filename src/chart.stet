@@ -2,6 +2,7 @@
 import markup
 import unicode
 import ./axis { Axis }
+import ./block_table { Notation }
 import ./curve { Split }
 import ./deposit { Deposit, Part }
 import ./mill { Demand }
@@ -22,20 +23,21 @@ const half_width = (full_width - gap) / 2
 
 data Place { left: Int, top: Int, width: Int }
 
-// `demands` has an item for each phase.
+// `demands` has an item for each phase, and `notation` is the table's.
 pub fn draw(
   deposit: Deposit,
   demands: [Demand],
   up_to: Grade?,
   break_even: Grade?,
   step: Step?,
+  notation: Notation,
 ) -> Text {
   require demands.size == deposit.phases.size
 
   // Each phase gets one card, in order, with its own demand. All have the one break-even grade
   // and the one step.
   claim phase_card.calls.size == deposit.phases.size
-  claim before phase_card(phase, demand, grade, size, _, _) {
+  claim before phase_card(phase, demand, grade, size, _, _, _) {
     phase_card.calls.size < demands.size
       and phase == deposit.phases[phase_card.calls.size]
       and demand == demands[phase_card.calls.size]
@@ -44,10 +46,10 @@ pub fn draw(
   }
 
   claim if deposit.phases.size > 1 { whole_card called }
-  claim before whole_card(whole, grade, _, _) { whole == deposit.whole and grade == break_even }
+  claim before whole_card(whole, grade, _, _, _) { whole == deposit.whole and grade == break_even }
 
   // Every plot has the same axis of cutoffs, and vertical axes that share their grid lines.
-  claim before panel.draw(plotted, _) {
+  claim before panel.draw(plotted, _, _) {
     plotted.cutoff_axis == shared_axis(deposit.phases, demands, up_to, break_even, step)
       and plot.has_aligned_axes(plotted)
   }
@@ -59,14 +61,14 @@ pub fn draw(
   count = deposit.phases.size + if shows_whole { 1 } else { 0 }
   var cards = List<Html>()
   if shows_whole {
-    cards.push(whole_card(deposit.whole, break_even, cutoff_axis, place_of(0, count)))
+    cards.push(whole_card(deposit.whole, break_even, cutoff_axis, place_of(0, count), notation))
   }
 
   for at, phase in deposit.phases {
     invariant phase_card.calls.size == at  // Each earlier phase has its one card.
 
     place = place_of(cards.size, count)
-    cards.push(phase_card(phase, demands[at], break_even, step, cutoff_axis, place))
+    cards.push(phase_card(phase, demands[at], break_even, step, cutoff_axis, place, notation))
   }
 
   height = place_of(count - 1, count).top + card_height + gap
@@ -176,17 +178,23 @@ fn Place.frame(self, break_even: Grade?) -> Frame {
   Frame { left: 66, top, right: @width - 126, bottom: card_height - 52 }
 }
 
-fn whole_card(whole: Part, break_even: Grade?, cutoff_axis: Axis, place: Place) -> Html {
+fn whole_card(
+  whole: Part,
+  break_even: Grade?,
+  cutoff_axis: Axis,
+  place: Place,
+  notation: Notation,
+) -> Html {
   proved require reaches(cutoff_axis, break_even)
 
   claim panel.draw called
-  claim before panel.draw(plotted, _) { plot.draws(plotted, whole.curve) }
+  claim before panel.draw(plotted, _, _) { plot.draws(plotted, whole.curve) }
   claim before card(name, _, _, _) { name == whole.name }
 
   // The break-even grade is marked just when there is one, on the very axes that are drawn.
   claim if break_even is not none { panel.mark_break_even called }
-  claim before panel.mark_break_even(shown, frame, grade) {
-    last panel.draw(shown, frame) returned _
+  claim before panel.mark_break_even(shown, frame, grade, _) {
+    last panel.draw(shown, frame, _) returned _
       and break_even == grade
       and plot.is_exact_at(shown.points, whole.curve, grade)
   }
@@ -195,9 +203,12 @@ fn whole_card(whole: Part, break_even: Grade?, cutoff_axis: Axis, place: Place) 
   plotted = Plot(whole.curve, cutoff_axis, marks, 0)
   frame = place.frame(break_even)
 
-  var drawing: List<Html> = [panel.draw(plotted, frame)]
-  if break_even is some(grade) { drawing.push(panel.mark_break_even(plotted, frame, grade)) }
-  card(whole.name, [describe_rock(whole)], Html.join(drawing), place)
+  var drawing: List<Html> = [panel.draw(plotted, frame, notation)]
+  if break_even is some(grade) {
+    drawing.push(panel.mark_break_even(plotted, frame, grade, notation))
+  }
+
+  card(whole.name, [describe_rock(whole, notation)], Html.join(drawing), place)
 }
 
 fn phase_card(
@@ -207,12 +218,13 @@ fn phase_card(
   step: Step?,
   cutoff_axis: Axis,
   place: Place,
+  notation: Notation,
 ) -> Html {
   proved require has_room_for_mark(cutoff_axis, phase, demand, break_even, step)
   proved require reaches(cutoff_axis, break_even)
 
   claim panel.draw called and panel.mark_demand called
-  claim before panel.draw(shown, _) { plot.draws(shown, phase.curve) }
+  claim before panel.draw(shown, _, _) { plot.draws(shown, phase.curve) }
   claim before panel.mark_demand(shown, _, tonnes) {
     tonnes == demand and demand * 1_000_000 <= plot.top(shown.ore_axis)
   }
@@ -220,33 +232,38 @@ fn phase_card(
   claim before card(name, _, _, _) { name == phase.name }
 
   // The marks are placed on the very axes that are drawn.
-  claim before panel.mark_demand(shown, frame, _) { last panel.draw(shown, frame) returned _ }
-  claim before panel.mark_cutoff(shown, frame, _, _) { last panel.draw(shown, frame) returned _ }
-  claim before panel.mark_shortfall(shown, frame, _, _) { last panel.draw(shown, frame) returned _ }
+  claim before panel.mark_demand(shown, frame, _) { last panel.draw(shown, frame, _) returned _ }
+  claim before panel.mark_cutoff(shown, frame, _, _, _) {
+    last panel.draw(shown, frame, _) returned _
+  }
+
+  claim before panel.mark_shortfall(shown, frame, _, _, _) {
+    last panel.draw(shown, frame, _) returned _
+  }
 
   // The break-even grade is marked just when there is one.
   claim if break_even is not none { panel.mark_break_even called }
-  claim before panel.mark_break_even(shown, frame, grade) {
-    last panel.draw(shown, frame) returned _
+  claim before panel.mark_break_even(shown, frame, grade, _) {
+    last panel.draw(shown, frame, _) returned _
       and break_even == grade
       and plot.is_exact_at(shown.points, phase.curve, grade)
   }
 
   // A phase is marked with its cutoff or with its shortfall, and never with both.
   claim panel.mark_cutoff called or panel.mark_shortfall called
-  claim before panel.mark_cutoff(shown, _, marked, figures) {
+  claim before panel.mark_cutoff(shown, _, marked, figures, _) {
     mill.supply(phase.curve, demand, break_even, step) == :fills(marked)
       and figures == phase.curve.at(marked)
       and plot.is_exact_at(shown.points, phase.curve, marked)
   }
 
-  claim before panel.mark_shortfall(_, _, tonnes, lacking) {
+  claim before panel.mark_shortfall(_, _, tonnes, lacking, _) {
     tonnes == demand and mill.supply(phase.curve, demand, break_even, step) == :short(lacking)
   }
 
   // The ore and waste that are stated are those of the blocks that are sent to the mill.
   claim if break_even is not none { describe_split called }
-  claim before describe_split(figures) {
+  claim before describe_split(figures, _) {
     figures
       == phase.curve.at(mill.supply(phase.curve, demand, break_even, step).lowest_sent(break_even))
   }
@@ -257,31 +274,35 @@ fn phase_card(
   plotted = Plot(phase.curve, cutoff_axis, marks, demand * rock.grams_per_tonne)
   frame = place.frame(break_even)
 
-  var lines: List<Text> = [describe_rock(phase)]
-  var drawing: List<Html> = [panel.draw(plotted, frame), panel.mark_demand(plotted, frame, demand)]
-  if break_even is some(grade) { drawing.push(panel.mark_break_even(plotted, frame, grade)) }
+  var lines: List<Text> = [describe_rock(phase, notation)]
+  var drawing: List<Html> = [
+    panel.draw(plotted, frame, notation),
+    panel.mark_demand(plotted, frame, demand),
+  ]
+  if break_even is some(grade) {
+    drawing.push(panel.mark_break_even(plotted, frame, grade, notation))
+  }
 
-  needed = "{demand.with_commas()} t"
+  needed = "{notation.in_thousands(demand)} t"
   match supply {
     :fills(cutoff) => {
       split = phase.curve.at(cutoff)
       wording = if step is none { "cutoffs up to" } else { "a working cutoff of" }
-      lines.push(
-        "The mill needs {needed}, and is filled at {wording} {rock.plain(cutoff)}% Cu, which gives"
-      )
-      lines.push(describe_split(split))
-      drawing.push(panel.mark_cutoff(plotted, frame, cutoff, split))
+      percent = notation.plain(cutoff)
+      lines.push("The mill needs {needed}, and is filled at {wording} {percent}% Cu, which gives")
+      lines.push(describe_split(split, notation))
+      drawing.push(panel.mark_cutoff(plotted, frame, cutoff, split, notation))
     }
     :short(shortfall) => {
-      lacking = "The mill needs {needed}, and is {shortfall.with_commas()} t short"
+      lacking = "The mill needs {needed}, and is {notation.in_thousands(shortfall)} t short"
       if break_even is some(grade) {
         lines.push("{lacking} at break-even, which gives")
-        lines.push(describe_split(phase.curve.at(grade)))
+        lines.push(describe_split(phase.curve.at(grade), notation))
       } else {
         lines.push("{lacking} even with no cutoff")
       }
 
-      drawing.push(panel.mark_shortfall(plotted, frame, demand, shortfall))
+      drawing.push(panel.mark_shortfall(plotted, frame, demand, shortfall, notation))
     }
   }
 
@@ -312,27 +333,30 @@ fn heading(name: Str) -> Html {
   "<text class='name' transform='translate(18 29) scale({scale})'><title>{name}</title>{name}</text>"
 }
 
-fn describe_split(split: Split) -> Text {
-  var ore = "{split.ore.with_commas()} t of ore"
-  if split.average_grade is some(average) { ore.add(" at {describe_average(average)}") }
-  "{ore} ({describe_copper(split.copper)}) and {split.waste.with_commas()} t of waste"
+fn describe_split(split: Split, notation: Notation) -> Text {
+  var ore = "{notation.in_thousands(split.ore)} t of ore"
+  if split.average_grade is some(average) { ore.add(" at {describe_average(average, notation)}") }
+  copper = describe_copper(split.copper, notation)
+  "{ore} ({copper}) and {notation.in_thousands(split.waste)} t of waste"
 }
 
-fn describe_rock(part: Part) -> Text {
+fn describe_rock(part: Part, notation: Notation) -> Text {
   all = part.curve.at(0)
   average = all.average_grade else return "No rock"
-  "{all.ore.with_commas()} t of rock at {describe_average(average)}, holding {describe_copper(all.copper)}"
+  total = "{notation.in_thousands(all.ore)} t of rock at {describe_average(average, notation)}"
+  "{total}, holding {describe_copper(all.copper, notation)}"
 }
 
 type Thousandths = Decimal(3)
 
-fn describe_average(grade: Grade) -> Text {
-  "{Thousandths.from_decimal(Measure.units(grade.units), :half_up) else panic("a grade fits")}% Cu"
+fn describe_average(grade: Grade, notation: Notation) -> Text {
+  shown = Thousandths.from_decimal(Measure.units(grade.units), :half_up) else panic("a grade fits")
+  "{notation.localize(shown.text())}% Cu"
 }
 
 // Whole tonnes would hide the copper of a small table.
-fn describe_copper(grams: rock.Grams) -> Text {
+fn describe_copper(grams: rock.Grams, notation: Notation) -> Text {
   tonnes = Measure.units(grams)
   shown = tonnes.round(if tonnes < 1000 { 3 } else { 0 }, :down) else panic("rounding down fits")
-  "{rock.plain(shown).with_commas()} t of copper"
+  "{notation.localize(rock.plain(shown).with_commas())} t of copper"
 }

@@ -7,8 +7,10 @@ fn chart_of(
   break_even: Grade? = none,
   step: Step? = none,
 ) -> Text {
-  deposit = Deposit.parse("volume,density,grade,phase\n{rows}")
-  draw(deposit, List.filled(deposit.phases.size, demand), up_to, break_even, step)
+  text = "volume,density,grade,phase\n{rows}"
+  deposit = Deposit.parse(text)
+  demands = List.filled(deposit.phases.size, demand)
+  draw(deposit, demands, up_to, break_even, step, block_table.notation_of(text))
 }
 
 test "there's a card for each phase, and one for them all" {

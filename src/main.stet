@@ -164,7 +164,7 @@ spec fn is_break_even(found: Grade?, given: BreakEvenOptions) -> Bool {
 }
 
 fn run(options: Options) {
-  claim before chart.draw(drawn, demands, up_to, break_even, step) {
+  claim before chart.draw(drawn, demands, up_to, break_even, step, _) {
     options.command is :chart(_, needs, money, cutoffs, asked)
       and follows_options(demands, drawn, needs)
       and up_to == asked.up_to
@@ -183,13 +183,14 @@ fn run(options: Options) {
   match options.command {
     :chart(blocks, needs, money, cutoffs, settings) => {
       break_even = break_even_of(money)
-      (deposit, _) = read_table(blocks.path(), out)
+      (deposit, notation) = read_table(blocks.path(), out)
       svg = chart.draw(
         deposit,
         demands_of(deposit, needs),
         settings.up_to,
         break_even,
         cutoffs.step,
+        notation,
       )
       io.save_or_print(out, add => add(svg))
     }

@@ -1,6 +1,7 @@
 // Draws one plot: its grid, its axes and its three curves.
 import markup
 import ./axis { Axis }
+import ./block_table { Notation }
 import ./curve { Split }
 import ./mill { Demand }
 import ./plot { Plot }
@@ -43,12 +44,12 @@ fn Frame.y(self, axis: Axis, value: Int) -> F64 {
   F64(@bottom) - F64(@bottom - @top) * axis.fraction(value)
 }
 
-pub fn draw(plot: Plot, frame: Frame) -> Html {
-  var parts: List<Html> = [grid(plot, frame)]
+pub fn draw(plot: Plot, frame: Frame, notation: Notation) -> Html {
+  var parts: List<Html> = [grid(plot, frame, notation)]
   for series in Series.all {
     parts.push("""
       <g class="{series.name}">
-      {vertical_axis(series, plot, frame)}<path d="{staircase(series, plot, frame)}"/>
+      {vertical_axis(series, plot, frame, notation)}<path d="{staircase(series, plot, frame)}"/>
       </g>
 
       """)
@@ -57,13 +58,13 @@ pub fn draw(plot: Plot, frame: Frame) -> Html {
   Html.join(parts)
 }
 
-fn grid(plot: Plot, frame: Frame) -> Html {
+fn grid(plot: Plot, frame: Frame, notation: Notation) -> Html {
   Frame { left, top, right, bottom } = frame
   var parts = List<Html>()
   for tick, label in plot.cutoff_axis.labels() {
     x = pixels(frame.x(plot.cutoff_axis, tick * plot.cutoff_axis.step))
     parts.push("<line class='grid' x1='{x}' x2='{x}' y1='{top}' y2='{bottom}'/>")
-    parts.push("<text class='middle' x='{x}' y='{bottom + 19}'>{label}</text>\n")
+    parts.push("<text class='middle' x='{x}' y='{bottom + 19}'>{notation.localize(label)}</text>\n")
   }
 
   for tick in 0..=plot.ore_axis.intervals {
@@ -78,7 +79,7 @@ fn grid(plot: Plot, frame: Frame) -> Html {
 }
 
 // Ore is on the left, and the other two are side by side on the right.
-fn vertical_axis(series: Series, plot: Plot, frame: Frame) -> Html {
+fn vertical_axis(series: Series, plot: Plot, frame: Frame, notation: Notation) -> Html {
   axis = series.axis(plot)
   unit = axis.mass_unit()
   (x, outward, heading, labels) = match series {
@@ -95,7 +96,8 @@ fn vertical_axis(series: Series, plot: Plot, frame: Frame) -> Html {
   for tick, label in labels {
     y = pixels(frame.y(axis, tick * axis.step))
     parts.push("<line class='tick' x1='{x}' x2='{x + 5 * outward}' y1='{y}' y2='{y}'/>")
-    parts.push("<text class='{anchor}' x='{x + 9 * outward}' y='{y}' dy='4'>{label}</text>\n")
+    shown = notation.localize(label)
+    parts.push("<text class='{anchor}' x='{x + 9 * outward}' y='{y}' dy='4'>{shown}</text>\n")
   }
 
   Html.join(parts)
@@ -115,12 +117,19 @@ fn staircase(series: Series, plot: Plot, frame: Frame) -> Text {
 }
 
 // Marks a cutoff that fills the mill, with a dot where it crosses each curve.
-pub fn mark_cutoff(plot: Plot, frame: Frame, cutoff: Grade, split: Split) -> Html {
+pub fn mark_cutoff(
+  plot: Plot,
+  frame: Frame,
+  cutoff: Grade,
+  split: Split,
+  notation: Notation,
+) -> Html {
   x = pixels(frame.x(plot.cutoff_axis, cutoff.units))
   anchor = anchor_at(plot.cutoff_axis, cutoff)
+  percent = notation.plain(cutoff)
   var parts: List<Html> = [
     "<g class='cutoff'><line x1='{x}' x2='{x}' y1='{frame.top - 8}' y2='{frame.bottom}'/>",
-    "<text class='{anchor}' x='{x}' y='{frame.top - 14}'>Cutoff {rock.plain(cutoff)}%</text></g>\n",
+    "<text class='{anchor}' x='{x}' y='{frame.top - 14}'>Cutoff {percent}%</text></g>\n",
   ]
   for series in Series.all {
     value = series.value(split) else panic("a cutoff that fills the mill leaves some ore")
@@ -135,13 +144,13 @@ pub fn mark_cutoff(plot: Plot, frame: Frame, cutoff: Grade, split: Split) -> Htm
 // that of the cutoff or the shortfall, so they can't meet however near the lines are.
 pub const break_even_row = 16
 
-pub fn mark_break_even(plot: Plot, frame: Frame, grade: Grade) -> Html {
+pub fn mark_break_even(plot: Plot, frame: Frame, grade: Grade, notation: Notation) -> Html {
   x = pixels(frame.x(plot.cutoff_axis, grade.units))
   anchor = anchor_at(plot.cutoff_axis, grade)
   y = frame.top - 14 - break_even_row
   """
     <g class="break-even"><line x1="{x}" x2="{x}" y1="{frame.top - 8}" y2="{frame.bottom}"/>
-    <text class="{anchor}" x="{x}" y="{y}">Break-even {rock.plain(grade)}%</text></g>
+    <text class="{anchor}" x="{x}" y="{y}">Break-even {notation.plain(grade)}%</text></g>
 
     """
 }
@@ -158,14 +167,20 @@ pub fn mark_demand(plot: Plot, frame: Frame, demand: Demand) -> Html {
 }
 
 // Shades the gap between what a phase sends to the mill and the mill's demand.
-pub fn mark_shortfall(plot: Plot, frame: Frame, demand: Demand, shortfall: Int) -> Html {
+pub fn mark_shortfall(
+  plot: Plot,
+  frame: Frame,
+  demand: Demand,
+  shortfall: Int,
+  notation: Notation,
+) -> Html {
   top = frame.y(plot.ore_axis, demand * grams_per_tonne)
   bottom = frame.y(plot.ore_axis, (demand - shortfall) * grams_per_tonne)
   Frame { left, right, .. } = frame
   middle = (left + right) / 2
   """
     <g class="short"><rect x="{left}" y="{pixels(top)}" width="{right - left}" height="{pixels(bottom - top)}"/>
-    <text class="middle" x="{middle}" y="{frame.top - 14}">Shortfall {shortfall.with_commas()} t</text></g>
+    <text class="middle" x="{middle}" y="{frame.top - 14}">Shortfall {notation.in_thousands(shortfall)} t</text></g>
 
     """
 }

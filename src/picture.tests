@@ -230,7 +230,9 @@ fn draw_and_check(
   break_even: Grade? = none,
   step: Step? = none,
 ) -> Chart {
-  svg = chart.draw(Deposit.parse(model.table_of(phases)), demands, up_to, break_even, step)
+  text = model.table_of(phases)
+  notation = block_table.notation_of(text)
+  svg = chart.draw(Deposit.parse(text), demands, up_to, break_even, step, notation)
   check_chart(svg, phases, demands, up_to, break_even, step)
   reading.read_chart(svg)
 }

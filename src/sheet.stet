@@ -23,7 +23,4 @@ pub fn Sheet.row(edit self, cells: [Text]) -> Text {
 }
 
 // The cell is empty if there's no number.
-pub fn Sheet.figure(self, number: Measure?) -> Text {
-  digits = rock.plain(number else return "")
-  if @notation.has_decimal_comma() { digits.replace(".", ",") } else { digits }
-}
+pub fn Sheet.figure(self, number: Measure?) -> Text { @notation.plain(number else return "") }
