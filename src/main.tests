@@ -551,6 +551,22 @@ test "a phase isn't split in two by a difference that can't be seen" with scenar
   })
 }
 
+test "a name that's pasted with marks of direction is the same phase" with scenarios {
+  table = """
+    volume,density,grade,phase
+    100,2,1,Fase 1
+    100,2,0.5,Fase 1\u{200e}
+    100,2,0.2,\u{202a}Fase\u{2066} 1\u{2069}\u{202c}
+    """
+  expected = plan_with("""
+    All phases,300,,,400,200,600,0,,0.75,3,0.5
+    Fase 1,300,,0.5,400,200,600,0,,0.75,3,0.5
+    """)
+  with_tool(() => {
+    expect run_command("plan - --mill 300", input: table) == expected
+  })
+}
+
 // Something that a reader sees, and two other ways for a file to hold it.
 table Glyph | usual: Str | second: Str | third: Str {
   letter    | "F"        | "F\u{200b}" | "\u{feff}F"
