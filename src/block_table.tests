@@ -74,6 +74,30 @@ test "names that look different are different phases" {
   expect parse("{header}1,1,1,Cañón 1\n1,1,1,{other}").size == 2
 }
 
+// The marks of direction, and every other character that Unicode says is invisible.
+fn invisible_characters() -> List<Char> {
+  named = "\u{61c}\u{200e}\u{200f}\u{202a}\u{202b}\u{202c}\u{202d}\u{202e}\u{2066}\u{2067}\u{2068}\u{2069}"
+  var found = named.char_list()
+  for code in 0..0x110000 {
+    if Char.of(u32(code)) is some(c) and unicode.is_default_ignorable(c) { found.push(c) }
+  }
+
+  found
+}
+
+test "an invisible character changes nothing, wherever it is in a name" {
+  for c in invisible_characters() {
+    for name in ["{c}Fa{c}se {c} n{c}\u{303}{c}", "{c}\tFase ñ\t{c}"] {
+      expect parse("{header}1,1,1,{name}\n1,1,1,Fase ñ")
+        == [Phase { name: "Fase ñ", blocks: [block(1, 1), block(1, 1)] }]
+    }
+
+    for name in ["{c}", "{c} {c}", "Fase{c}\t1", "\"Fase{c}\n1\""] {
+      expect refusal("{header}1,1,1,{name}").starts_with("2: the phase must be")
+    }
+  }
+}
+
 // Different names, each in small letters and in capitals.
 table Name | small: Str  | capital: Str {
   numbered | "fase 1"    | "FASE 1"
