@@ -32,7 +32,7 @@
 - An empty cell, or a code such as -99 for an unknown grade, stops the run. A row whose cells are all empty is skipped, but a cell that holds the table's separator, even a tab, isn't empty. A block of no volume or density is accepted, and weighs nothing.
 - In a row that spans lines, a line looks like a whole row if, with its quotes left out, it has as many cells as there are headings, and at least three of them are numbers, empty, or the headings that we read. A CR alone counts as a line break there.
 - The separator is whichever of a comma, a semicolon, a tab or a bar splits the first row that isn't empty into the four headings.
-- Headings ignore case. Phase names, in the table and in `--mill-for`, ignore what can't be seen: spaces around them, the kind and number of spaces between words, invisible characters, and whether an accent is saved apart from its letter. Whether there is a space counts, so "Allphases" is a name that a phase may have. Phases are listed by name, with "Fase 2" or "Fase 002" before "Fase 10".
+- Headings ignore case. Phase names, in the table and in `--mill-for`, ignore what can't be seen: spaces around them, the kind and number of spaces between words, invisible characters such as U+200B and the marks of direction, and whether an accent is saved apart from its letter. The results leave those characters out, and a name with nothing else in it is refused. Whether there is a space counts, so "Allphases" is a name that a phase may have. Phases are listed by name, with "Fase 2" or "Fase 002" before "Fase 10".
 - A chart or a plan needs a demand for every phase. `--mill-for` is refused if it names a phase that isn't in the table, or names one twice.
 - Every card shares one axis of cutoffs, which ends on a round tick, and goes past `--up-to` if a phase's mark or the break-even grade needs it to. With `--cutoff-step`, the marks are the working cutoffs. Each card has its own vertical scales.
 - Every card has a labeled line at the break-even grade, if there is one, and the curves still start at 0. A short phase's card then gives its ore, average grade, copper and waste at break-even.

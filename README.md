@@ -98,7 +98,7 @@ The proofs cover the calculations, in every run that finishes. Reading the table
 - A plot's three vertical axes have the same number of ticks, and each reaches as high as its points. The axis of ore also reaches the mill's demand. The demand, the cutoff, the shortfall and the break-even grade are marked on the same plot that's drawn.
 
 ## What's only tested
-- **Reading the table** and grouping its blocks by phase. Generated tables, with different separators and orders of columns, have to give back every row, or name the line of the bad one. With stray quotes in rows that are otherwise whole, they have to be refused or give back every block. A generated name has to give the same chart however its spaces and accents are saved, and numbered phases have to come in order. A table of generated names has to be refused just when one changes case or is "All phases", and at that line. A generated row of totals has to be refused as one, whatever its figures.
+- **Reading the table** and grouping its blocks by phase. Generated tables, with different separators and orders of columns, have to give back every row, or name the line of the bad one. With stray quotes in rows that are otherwise whole, they have to be refused or give back every block. A generated name has to give the same chart however its spaces and accents are saved, and numbered phases have to come in order. Every invisible character, such as U+200E, is tried in a name, and has to change nothing. A table of generated names has to be refused just when one changes case or is "All phases", and at that line. A generated row of totals has to be refused as one, whatever its figures.
 - **The SVG.** Tests read the finished chart as a person does, taking each scale from its labels and its unit. They compare the headings, the curves, the marks and the stated figures with a plain model, on generated mines.
 - **That no text on a card overlaps another or leaves the card,** on generated mines, with the longest figures, and with the break-even grade on or near the cutoff. The tests don't render the picture. They measure each text by the SVG's style sheet and the widths of Helvetica and Arial, so they don't cover another font, or a long name in characters wider than W.
 - **The choice of axes:** that ticks are round, that little room is wasted, and where the chart ends by default.

@@ -273,10 +273,10 @@ fn parse_measure(text: Str) -> Measure? {
 }
 
 fn Layout.phase_name(self, rows: csv.Reader) -> Text {
-  cell = unicode.trim(rows.row[@phase])
-  name = phase_name.tidy(cell)
-  if name.is_empty() or not is_printable(cell) { fail bad_cell(rows, @phase, :phase) }
-  name
+  seen = phase_name.visible(rows.row[@phase])
+  cell = unicode.trim(seen)
+  if cell.is_empty() or not is_printable(cell) { fail bad_cell(rows, @phase, :phase) }
+  phase_name.tidy(cell)
 }
 
 // XML can't hold most control characters, or the last two of these.

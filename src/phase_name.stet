@@ -6,11 +6,14 @@ pub const whole_mine = "All phases"
 
 // Returns one spelling for the different ways that a file can hold a name. It has no invisible
 // characters, one plain space between words, and its accents joined to their letters.
-pub fn tidy(name: Str) -> Text {
-  var visible = ""
+pub fn tidy(name: Str) -> Text { unicode.nfc(unicode.words(visible(name)).join(" ")) }
+
+// Leaves out the invisible characters, which include the marks of direction.
+pub fn visible(name: Str) -> Text {
+  var seen = ""
   for c in name.chars {
-    if not unicode.is_default_ignorable(c) { visible.push_char(c) }
+    if not unicode.is_default_ignorable(c) { seen.push_char(c) }
   }
 
-  unicode.nfc(unicode.words(visible).join(" "))
+  seen
 }
