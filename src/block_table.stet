@@ -163,11 +163,10 @@ const line_breaks = ascii_set("\r\n")
 // share those among cells, but then the lines still look like rows.
 fn refuse_joined_rows(rows: csv.Reader, separator: csv.Separator, width: Size) {
   if not rows.row.any(spans_lines) { return }
+  if rows.row.sum(cell => separators_in(cell, separator)) < width - 1 { return }
 
-  has_row_in_cell = rows.row.any(cell => {
-    spans_lines(cell) and cell.bytes.count(byte => byte == separator) >= width - 1
-  })
-
+  has_row_in_cell =
+    rows.row.any(cell => spans_lines(cell) and separators_in(cell, separator) >= width - 1)
   unquoted = rows.row.join("{Char(separator)}").replace("\"", "")
   whole_rows = unquoted.split_in(line_breaks).count(line => looks_like_row(line, separator, width))
   if has_row_in_cell or whole_rows > 1 {
@@ -177,6 +176,10 @@ fn refuse_joined_rows(rows: csv.Reader, separator: csv.Separator, width: Size) {
 }
 
 fn spans_lines(cell: Str) -> Bool { cell.bytes.find_in(line_breaks) is not none }
+
+fn separators_in(cell: Str, separator: csv.Separator) -> Int {
+  cell.bytes.count(byte => byte == separator)
+}
 
 // A row has a volume, a density and a grade, or their headings. A ditto mark leaves an empty cell.
 fn looks_like_row(line: Str, separator: csv.Separator, width: Size) -> Bool {
