@@ -66,6 +66,7 @@ pub fn supply(curve: Curve, demand: Demand, break_even: Grade?, step: Step? = no
   }
 
   // No cutoff is below the break-even grade, with any step or with none.
+  claim if break_even is some(least) and result is :fills(cutoff) { cutoff >= least }
   claim if break_even is some(least) { result.lowest_sent(least) >= least }
 
   least = break_even else 0
