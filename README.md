@@ -49,15 +49,17 @@ It's a CSV file in UTF-8, with these columns in any order. Other columns are ign
 
 A table in which two names differ only in case, such as "Fase 1" and "FASE 1", is refused, with both spellings and the line where the second first appears. Names that differ in an accent, such as "Cañón" and "Canon", are two phases. `--mill-for` needs the table's own case.
 
-**Rows of totals.** A phase whose name contains "total" in any case, such as "TOTAL", "Subtotal" or "Fase 1 Total", is refused with its line, since it looks like a row of totals. Only the name is judged, which has two limits:
+A table that's separated by semicolons takes decimal commas, as a Chilean spreadsheet writes it. Any other takes decimal points. Thousands separators are refused. The blocks may weigh up to 10¹² t in all. Ten million of them take a few seconds and about 1.2 GB of memory if the table is narrow. With 60 more columns, they take 6.3 GB.
+
+### Rows of totals
+A phase whose name contains "total" in any case, such as "TOTAL", "Subtotal" or "Fase 1 Total", is refused with its line, since it looks like a row of totals. Only the name is judged, which has two limits:
 - A real phase can't have those letters in its name, even in a longer word such as "Totalidad". Rename it.
 - A row of totals under any other name, such as "Suma", "-99" or a real phase's, is counted as rock if its figures could be a block's. So is one that says "Total" only in a column that's ignored.
 
-**Stray quotes.** Two lone `"`, such as ditto marks, would make one cell of all the rows between them. So a cell in any column, or a heading, is refused if it spans lines and holds at least as many of the table's separators as there are between the headings. With five columns, that's four or more. The message names the line where its row begins. Stray quotes in different columns can share those separators among several cells, so a row is also refused if, without its quotes, two of its lines each look like a whole row. Other notes of several lines are read as notes, and a note on one line may hold any number of separators. The rule has two limits:
+### Stray quotes
+Two lone `"`, such as ditto marks, would make one cell of all the rows between them. So a cell in any column, or a heading, is refused if it spans lines and holds at least as many of the table's separators as there are between the headings. With five columns, that's four or more. The message names the line where its row begins. Stray quotes in different columns can share those separators among several cells, so a row is also refused if, without its quotes, two of its lines each look like a whole row. Other notes of several lines are read as notes, and a note on one line may hold any number of separators. The rule has two limits:
 - A real note of several lines is refused if it has that many separators. Put it on one line, or take some out.
 - Stray quotes that take in fewer separators can't be told from a note, and still hide a row. That takes a line that doesn't look like a whole row, as when `100,2,1,A,"` is followed by the short `100,2,1,"`, or else a table in which the headings and every row are each joined to a neighbor.
-
-A table that's separated by semicolons takes decimal commas, as a Chilean spreadsheet writes it. Any other takes decimal points. Thousands separators are refused. The blocks may weigh up to 10¹² t in all. Ten million of them take a few seconds and about 1.2 GB.
 
 ## What's proved
 The proofs cover the calculations, in every run that finishes. Reading the table and the options, and writing the results as SVG or CSV, are only tested, except where a rule below says more.
