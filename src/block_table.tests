@@ -167,6 +167,17 @@ test "a row of totals is refused, however it's typed and whatever its figures" (
     == "{above.size + 2}: the phase is \"{seen}\", which looks like a row of totals"
 }
 
+test "a row with several faults is refused for the one that tells most" {
+  (row, reason) = each(
+    ("1,1,,Total A", "the phase is \"Total A\", which looks like a row of totals"),
+    ("1,1,,Total\tA", "the phase is \"Total A\", which looks like a row of totals"),
+    ("1,1,1,Total\tA", "the phase must be a name on one line"),
+    ("1,1,,Fase\tA", "the grade must be"),
+    ("1,1,,All phases", "the grade must be"),
+  )
+  expect refusal("{header}{row}").starts_with("2: {reason}")
+}
+
 test "any other name is a phase, even if it may be a sum" {
   name = each("Suma", "-99", "Totoral", "Tota", "To tal", "Tótal", "Totaĺ")
   expect parse("{header}1,1,1,{name}").map(phase => phase.name) == [name]

@@ -901,3 +901,109 @@ test "whatever fails, the saved file is the old one or the new one" with scenari
   command = each("sweep in", "plan in --mill 5000")
   with_tool(() => check_all_or_nothing("{command} -o old"))
 }
+
+test "a sweep reads a table with bars, blank rows and grades written as floats" with scenarios {
+  table = """
+    Fase|X|LEY|Densidad|Volumen
+
+    Norte|7|0.30000000000000004|2.5|400
+    ||||
+    Norte|8|3e-1|2.5|200
+    Norte|9|0.1|2.5|200
+    """
+  stdout = """
+    phase,cutoff_pct,ore_t,waste_t,total_t,average_grade_pct,copper_t
+    All phases,0,2000,0,2000,0.25,5
+    All phases,0.3,1500,500,2000,0.3,4.5
+    All phases,0.6,0,2000,2000,,0
+    Norte,0,2000,0,2000,0.25,5
+    Norte,0.3,1500,500,2000,0.3,4.5
+    Norte,0.6,0,2000,2000,,0
+
+    """
+  with_tool(() => {
+    expect run_command("sweep - --step 0.3", input: table) == CommandResult { stdout }
+  })
+}
+
+test "numbered phases are planned in order, each with its own demand" with scenarios {
+  table = """
+    volume,density,grade,phase
+    200,2.5,0.4,Fase 3
+    400,2.5,0.9,Fase 10
+    400,2.5,0.2,Fase 10
+    400,2.5,0.5,Fase 002
+    """
+  options = "--mill-for 'Fase 3=500' --mill-for 'Fase 10=1000' --mill-for 'Fase 002=1500'"
+  expected = plan_with("""
+    All phases,3000,,,2500,1000,3500,500,,0.64,16,0.4
+    Fase 002,1500,,,1000,0,1000,500,,0.5,5,0
+    Fase 3,500,,0.4,500,0,500,0,,0.4,2,0
+    Fase 10,1000,,0.9,1000,1000,2000,0,,0.9,9,1
+    """)
+  with_tool(() => {
+    expect run_command("plan - {options}", input: table) == expected
+  })
+}
+
+const weightless_and_barren = """
+  volume,density,grade,phase
+  0,2.5,9,Norte
+  400,2.5,0.5,Norte
+  400,2.5,0,Norte
+  400,2.5,0.7,Sur
+  0,2.5,5,Sur
+  400,2.5,0.2,Sur
+  """
+
+test "barren rock fills the mill if milling costs nothing" with scenarios {
+  options = "--mill 1500 --mill-for Sur=1000 --price 4 --recovery 88 --cost 0"
+  expected = plan_with("""
+    All phases,2500,0,,3000,1000,4000,0,1000,0.4,12,0.33
+    Norte,1500,0,0,2000,0,2000,0,0,0.25,5,0
+    Sur,1000,0,0.7,1000,1000,2000,0,1000,0.7,7,1
+    """)
+  with_tool(() => {
+    expect run_command("plan - {options}", input: weightless_and_barren) == expected
+  })
+}
+
+test "a good table is left as it was by options that don't fit it" with scenarios {
+  with_tool(() => {
+    write_file("blocks.csv", weightless_and_barren)
+    expect run_command("chart blocks.csv --mill 500 --mill-for Oeste=100")
+      == refused(2, `--mill-for names "Oeste", which isn't a phase in the table`)
+    expect run_command("plan blocks.csv --mill 500 -o ./blocks.csv")
+      == refused(2, "--out would overwrite the table of blocks")
+    expect read_file("blocks.csv") == weightless_and_barren
+  })
+}
+
+test "ditto marks in different columns are refused" with scenarios {
+  table = """
+    volume,density,grade,phase,a,b,c
+    100,2,1,A,",y,z
+    100,2,1,",",",z
+    100,2,1,A,x,y,z
+    """
+  with_tool(() => {
+    expect run_command("plan - --mill 100", input: table) == refused(1, "line 2: {stray_quote}")
+  })
+}
+
+test "a subtotal with empty cells is refused as a row of totals" with scenarios {
+  table = "volume,density,grade,phase\n200,2.5,1,A\n200,2.5,0.6,A\n400,,,Subtotal\n"
+  with_tool(() => {
+    expect run_command("sweep -", input: table)
+      == refused(1, `line 4: the phase is "Subtotal", which looks like a row of totals`)
+  })
+}
+
+test "a point between thousands is refused in a table with semicolons" with scenarios {
+  table = "volumen;densidad;ley;fase\n200;2,5;1;A\n1.500;2,5;0,6;A\n"
+  rule = "a table with semicolons takes a decimal comma and no points"
+  with_tool(() => {
+    expect run_command("sweep -", input: table)
+      == refused(1, "line 3: the volume is \"1.500\", but {rule}")
+  })
+}
