@@ -1,6 +1,7 @@
 // Reads the production office's table of blocks, as CSV.
 import csv
 import unicode
+import ./notation { Notation, byte_order_mark }
 import ./phase_name { whole_mine }
 import ./rock { Block, Grade, Grams, Measure }
 
@@ -8,32 +9,12 @@ pub data Phase { name: Text, blocks: List<Block> }
 
 pub data BadTable { line: Int, reason: Text }
 
-// How a table is written, which tells us what the spreadsheet that saved it can read.
-pub data Notation { separator: csv.Separator, has_byte_order_mark: Bool }
-
-pub const byte_order_mark = "\u{feff}"
-
 pub fn notation_of(text: Str) -> Notation {
   Notation {
     separator: find_separator(text),
     has_byte_order_mark: text.starts_with(byte_order_mark),
   }
 }
-
-pub fn Notation.has_decimal_comma(self) -> Bool { @separator == ';' }
-
-// Rewrites one number that has a decimal point, and any commas between thousands, with the marks
-// that the table's readers expect. The chart, the plan and the sweep all get their marks here.
-pub fn Notation.localize(self, take number: Text) -> Text {
-  if not @has_decimal_comma() { return number }
-  (whole, fraction) = number.cut('.')
-  var written = whole.replace(",", ".")
-  if fraction is some(digits) { written.add(",{digits}") }
-  written
-}
-
-pub fn Notation.plain(self, number: Measure) -> Text { @localize(rock.plain(number)) }
-pub fn Notation.in_thousands(self, number: Int) -> Text { @localize(number.with_commas()) }
 
 // A block's weight always fits in Grams at these limits. No rock is denser than 25 t/m³, so that
 // limit also catches a table in kg/m³.

@@ -2,10 +2,10 @@
 import markup
 import unicode
 import ./axis { Axis }
-import ./block_table { Notation }
 import ./curve { Split }
 import ./deposit { Deposit, Part }
 import ./mill { Demand }
+import ./notation { Notation }
 import ./panel { Frame, Series }
 import ./plot { Plot }
 import ./rock { Grade, Measure, Step }

@@ -1,3 +1,4 @@
+import ./block_table
 import ./lettering
 
 fn chart_of(

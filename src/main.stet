@@ -2,11 +2,12 @@
 import cli
 import io
 import system
-import ./block_table { BadTable, Notation }
+import ./block_table { BadTable }
 import ./chart
 import ./deposit { Deposit }
 import ./economics { Cost, Economics, Price, Recovery }
 import ./mill { Demand, PhaseDemand }
+import ./notation { Notation }
 import ./plan
 import ./rock { Grade, Step }
 import ./sweep

@@ -1,9 +1,9 @@
 // Draws one plot: its grid, its axes and its three curves.
 import markup
 import ./axis { Axis }
-import ./block_table { Notation }
 import ./curve { Split }
 import ./mill { Demand }
+import ./notation { Notation }
 import ./plot { Plot }
 import ./rock { Grade, grams_per_tonne }
 

@@ -2,7 +2,7 @@ import ./curve { Curve }
 import ./plot
 import ./samples { Sample, block, blocks_of }
 
-const notation = Notation { separator: ',', has_byte_order_mark: false }
+const with_points = Notation { separator: ',', has_byte_order_mark: false }
 const frame = Frame { left: 100, top: 0, right: 600, bottom: 400 }
 
 fn plot_of(curve: Curve) -> Plot { Plot(curve, Axis { step: 200_000, intervals: 5 }, [], 0) }
@@ -23,22 +23,22 @@ fn heights(svg: Html, class: Str) -> List<Text> {
 
 test "every tick that's drawn is on a grid line" (samples: List<Sample>, series: Series) {
   drawn = plot_of(Curve(blocks_of(samples)))
-  lines = heights(grid(drawn, frame, notation), "base")
-    + heights(grid(drawn, frame, notation), "grid")[6..]
+  lines = heights(grid(drawn, frame, with_points), "base")
+    + heights(grid(drawn, frame, with_points), "grid")[6..]
   expect lines.size >= 5
-  expect heights(vertical_axis(series, drawn, frame, notation), "tick") == lines
+  expect heights(vertical_axis(series, drawn, frame, with_points), "tick") == lines
 }
 
 test "the marks are drawn on the scales of the curves" {
   curve = Curve([block(300, 0.4), block(100, 0.8)])
   marked = plot_of(curve)
-  svg = mark_cutoff(marked, frame, 0.8, curve.at(0.8), notation).into_text()
+  svg = mark_cutoff(marked, frame, 0.8, curve.at(0.8), with_points).into_text()
   expect svg.contains("<line x1='500' x2='500'")
   expect svg.contains("'ore'><circle cx='500' cy='300'")
   expect svg.contains("'grade'><circle cx='500' cy='0'")
   expect svg.contains("'copper'><circle cx='500' cy='240'")
   expect mark_demand(marked, frame, 50).text().contains("y1='350' y2='350'")
-  expect mark_shortfall(marked, frame, 300, 50, notation)
+  expect mark_shortfall(marked, frame, 300, 50, with_points)
     .text()
     .contains(`y="100" width="500" height="50"`)
 }

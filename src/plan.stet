@@ -1,8 +1,8 @@
 // What each phase sends to the mill, as CSV.
-import ./block_table { Notation }
 import ./curve { Pile, Split }
 import ./deposit { Deposit, Part, ore_adds_up }
 import ./mill { Demand }
+import ./notation { Notation }
 import ./rock { Grade, Measure, Step, Tonnes, ore_grams, ore_metal, total_grams }
 import ./sheet { Sheet }
 

@@ -1,6 +1,6 @@
 // Writes CSV as the table was written, so that the same spreadsheet can open it.
 import csv
-import ./block_table { Notation, byte_order_mark }
+import ./notation { Notation, byte_order_mark }
 import ./rock { Measure }
 
 pub type Sheet { notation: Notation, writer: csv.Writer }

@@ -1,6 +1,6 @@
 // The sweep of the cutoff, as CSV.
-import ./block_table { Notation }
 import ./deposit { Deposit, Part }
+import ./notation { Notation }
 import ./rock { Grade, Measure, Step }
 import ./sheet { Sheet }
 
