@@ -2,7 +2,7 @@
 import csv
 import unicode
 import ./notation { Notation, byte_order_mark }
-import ./phase_name { whole_mine }
+import ./phase_name { Roster, whole_mine }
 import ./rock { Block, Grade, Grams, Measure }
 
 pub data Phase { name: Text, blocks: List<Block> }
@@ -65,13 +65,10 @@ fn parse_rows(text: Str) -> List<Phase> {
     has_decimal_comma: notation.has_decimal_comma(),
   }
 
-  var blocks_by_phase = Map<Text, List<Block>>(), total: Grams = 0
-  var names_by_key = Map<Text, Text>()
+  var blocks_by_phase = Map<Text, List<Block>>(), roster = Roster(), total: Grams = 0
   while next_filled(edit rows, notation.separator) {
-    invariant not names_by_key.has(unicode.name_key(whole_mine))
     invariant every known, _ in blocks_by_phase {
-      names_by_key.get(unicode.name_key(known)) == known
-        and not known.lower_ascii().contains("total")
+      roster.has(known) and not known.lower_ascii().contains("total")
     }
 
     refuse_joined_rows(rows, notation.separator, width)
@@ -79,19 +76,16 @@ fn parse_rows(text: Str) -> List<Phase> {
       fail problem(rows, "a row has a different number of cells than the header")
     }
 
-    block = layout.block(rows, edit total) catch e {
-      // A row of totals seldom has a block's figures, so its name tells more about what's wrong.
-      refuse_totals(phase_name.tidy(rows.row[layout.phase]), rows)
-      fail e
-    }
-
-    // Tidying a name is slow, and nearly every row has one that's already known.
+    // Reading a name is slow, and nearly every row has one that's already known.
     if edit blocks_by_phase.get(rows.row[layout.phase]) is some(blocks) {
-      blocks.push(block)
+      blocks.push(layout.block(rows, edit total))
     } else {
-      name = layout.phase_name(rows)
-      if not blocks_by_phase.has(name) { add_name(edit names_by_key, name, rows) }
-      prove names_by_key.get(unicode.name_key(name)) == name  // It's recorded, new or not.
+      (name, block) = layout.named_block(rows, edit total)
+      if not blocks_by_phase.has(name) {
+        roster.add(name) catch taken { fail problem(rows, taken.reason) }
+      }
+
+      prove roster.has(name)  // It's recorded, new or not.
       blocks_by_phase.get_or_insert(name, []).push(block)
     }
   }
@@ -99,31 +93,8 @@ fn parse_rows(text: Str) -> List<Phase> {
   if blocks_by_phase.is_empty() { fail problem(rows, "the table has no blocks") }
   var phases = blocks_by_phase.map((name, blocks) => Phase { name, blocks })
   prove has_clear_names(phases)  // Sorting keeps this true.
-  phases.sort_by(phase => name_order(phase.name))
+  phases.sort_by(phase => phase_name.sort_key(phase.name))
   phases
-}
-
-// Records the name of a new phase. One that differs from another only in case is refused, since we
-// can't tell which spelling was meant.
-fn add_name(edit names_by_key: Map<Text, Text>, name: Str, rows: csv.Reader) {
-  refuse_totals(name, rows)
-  key = unicode.name_key(name)
-  if key == unicode.name_key(whole_mine) {
-    rule = "\"{whole_mine}\" is the name of the whole mine"
-    fail problem(rows, "the phase is \"{name}\", but {rule}")
-  }
-
-  if names_by_key.get(key) is some(earlier) {
-    fail problem(rows, "the phases \"{earlier}\" and \"{name}\" differ only in case")
-  }
-
-  names_by_key[key] = name
-}
-
-fn refuse_totals(name: Str, rows: csv.Reader) {
-  if name.lower_ascii().contains("total") {
-    fail problem(rows, "the phase is \"{name}\", which looks like a row of totals")
-  }
 }
 
 // Moves to the next row that has anything in it, or returns false if there's none. A spreadsheet
@@ -211,8 +182,29 @@ fn find_column(rows: csv.Reader, column: Column) -> Size {
   found else fail problem(rows, "no column is named {column.name} or {column.spanish}")
 }
 
-// Reads the row's block, and adds its weight to `total`.
-fn Layout.block(self, rows: csv.Reader, edit total: Grams) -> Block {
+// Reads the row's phase as well as its block.
+fn Layout.named_block(self, rows: csv.Reader, edit total: Grams) -> (Text, Block) {
+  name = phase_name.read(rows.row[@phase])
+
+  // A row of totals seldom has a block's figures, so its name is judged before they are. If they're
+  // good and the name can't even be printed, that's the fault to report.
+  if name.suggests_totals() and (name.is_printable or not @has_block(rows, total)) {
+    fail problem(rows, "the phase is \"{name.text}\", which looks like a row of totals")
+  }
+
+  block = @block(rows, edit total)
+  if not name.is_printable { fail bad_cell(rows, @phase, :phase) }
+  (name.text, block)
+}
+
+fn Layout.has_block(self, rows: csv.Reader, take total: Grams) -> Bool {
+  _ = @block(rows, edit total) catch _ { return false }
+  true
+}
+
+// Reads the row's block, and adds its weight to `total`. This and `number` are inline because
+// every row runs them, and the calls would cost 2% of a run.
+inline fn Layout.block(self, rows: csv.Reader, edit total: Grams) -> Block {
   volume = Volume.of(@number(rows, @volume, :volume)) else fail bad_cell(rows, @volume, :volume)
   density =
     Density.of(@number(rows, @density, :density)) else fail bad_cell(rows, @density, :density)
@@ -236,7 +228,7 @@ fn weigh(volume: Volume, density: Density) -> Grams {
 }
 
 // In Chile 1.500 is fifteen hundred, so a table gets one decimal mark, and the other is refused.
-fn Layout.number(self, rows: csv.Reader, at: Size, column: Column) -> Measure {
+inline fn Layout.number(self, rows: csv.Reader, at: Size, column: Column) -> Measure {
   cell = rows.row[at].trim()
   if cell.has(if @has_decimal_comma { '.' } else { ',' }) {
     rule = if @has_decimal_comma {
@@ -254,36 +246,4 @@ fn Layout.number(self, rows: csv.Reader, at: Size, column: Column) -> Measure {
 // Modeling software writes floats such as 0.30000000000000004, so extra places are rounded.
 fn parse_measure(text: Str) -> Measure? {
   Measure.read(text) else Measure.from_float(try text.to_float(), :half_even)
-}
-
-fn Layout.phase_name(self, rows: csv.Reader) -> Text {
-  seen = phase_name.visible(rows.row[@phase])
-  cell = unicode.trim(seen)
-  if cell.is_empty() or not is_printable(cell) { fail bad_cell(rows, @phase, :phase) }
-  phase_name.tidy(cell)
-}
-
-// XML can't hold most control characters, or the last two of these.
-fn is_printable(name: Str) -> Bool {
-  for c in name.chars {
-    if c.is_unsafe_to_print() or c is '\u{fffe}' | '\u{ffff}' { return false }
-  }
-
-  true
-}
-
-// A key that puts "Fase 2" before "Fase 10".
-fn name_order(name: Str) -> (List<(Size, List<u8>)>, Text) {
-  var parts = List<(Size, List<u8>)>()
-  for run in name.bytes.chunks_by(byte => byte.is_digit()) {
-    if run[0].is_digit() {
-      // Without its leading zeros, a longer number is a greater one.
-      digits = run[min(run.skip(0, "0"), run.size - 1)..]
-      parts.push((digits.size, copy digits))
-    } else {
-      parts.push((0, copy run))
-    }
-  }
-
-  (parts, name)
 }

@@ -19,7 +19,7 @@ pub PhaseDemand is FromText {
   fn read(text: Str) -> PhaseDemand? {
     // A phase's name may have = in it, but a number can't.
     (phase, some(digits)) = text.cut_last('=') else return none
-    PhaseDemand { phase: phase_name.tidy(phase), tonnes: try Demand.of(try digits.to_int()) }
+    PhaseDemand { phase: phase_name.read(phase).text, tonnes: try Demand.of(try digits.to_int()) }
   }
 }
 
