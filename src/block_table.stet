@@ -1,9 +1,11 @@
 // Reads the production office's table of blocks, as CSV.
 import csv
 import unicode
+import ./column { Column, Density, Volume }
 import ./notation { Notation, byte_order_mark }
 import ./phase_name { Roster, whole_mine }
 import ./rock { Block, Grade, Grams, Measure }
+import ./stray_quotes
 
 pub data Phase { name: Text, blocks: List<Block> }
 
@@ -15,18 +17,6 @@ pub fn notation_of(text: Str) -> Notation {
     has_byte_order_mark: text.starts_with(byte_order_mark),
   }
 }
-
-// A block's weight always fits in Grams at these limits. No rock is denser than 25 t/m³, so that
-// limit also catches a table in kg/m³.
-table Column | spanish: Str | expected: Str {
-  volume     | "volumen"    | "from 0 to 1000000000 m³"
-  density    | "densidad"   | "from 0 to 25 t/m³"
-  grade      | "ley"        | "from 0 to 100 percent"
-  phase      | "fase"       | "a name on one line"
-}
-
-type Volume = Measure where 0 <= it <= 1_000_000_000
-type Density = Measure where 0 <= it <= 25
 
 // Where each column is, and how numbers are written.
 data Layout { volume: Size, density: Size, grade: Size, phase: Size, has_decimal_comma: Bool }
@@ -108,40 +98,11 @@ fn next_filled(edit rows: csv.Reader, separator: csv.Separator) -> Bool {
   false
 }
 
-const line_breaks = ascii_set("\r\n")
-
-// Stray quotes, such as ditto marks, can join two rows into one that's good CSV with `width` cells.
-// Two in one column put a whole row's separators in one cell. Several in different columns can
-// share those among cells, but then the lines still look like rows.
 fn refuse_joined_rows(rows: csv.Reader, separator: csv.Separator, width: Size) {
-  if not rows.row.any(spans_lines) { return }
-  if rows.row.sum(cell => separators_in(cell, separator)) < width - 1 { return }
-
-  has_row_in_cell =
-    rows.row.any(cell => spans_lines(cell) and separators_in(cell, separator) >= width - 1)
-  unquoted = rows.row.join("{Char(separator)}").replace("\"", "")
-  whole_rows = unquoted.split_in(line_breaks).count(line => looks_like_row(line, separator, width))
-  if has_row_in_cell or whole_rows > 1 {
+  if stray_quotes.may_have_joined(rows.row, separator, width) {
     sign = "a cell spans lines and a row's worth of separators is in quotes"
     fail problem(rows, "{sign}, so a stray quote may have joined rows")
   }
-}
-
-fn spans_lines(cell: Str) -> Bool { cell.bytes.find_in(line_breaks) is not none }
-
-fn separators_in(cell: Str, separator: csv.Separator) -> Int {
-  cell.bytes.count(byte => byte == separator)
-}
-
-// A row has a volume, a density and a grade, or their headings. A ditto mark leaves an empty cell.
-fn looks_like_row(line: Str, separator: csv.Separator, width: Size) -> Bool {
-  cells = line.split(separator).map(cell => cell.trim().replace(",", "."))
-  cells.size == width
-    and 3 <= cells.count(cell => {
-      cell.is_empty()
-        or cell.to_float() is not none
-        or Column.all.any(column => column.is_named(cell))
-    })
 }
 
 const separators: List<csv.Separator> = [',', ';', '\t', '|']
@@ -157,11 +118,6 @@ fn splits_headings(text: Str, separator: csv.Separator) -> Bool {
   var rows = csv.reader(text, separator)
   _ = next_filled(edit rows, separator) catch csv.ParseError(_) { return false }
   Column.all.all(column => rows.row.any(heading => column.is_named(heading)))
-}
-
-fn Column.is_named(self, heading: Str) -> Bool {
-  name = heading.trim().lower_ascii()
-  name == @name or name == @spanish
 }
 
 fn problem(rows: csv.Reader, reason: Str) -> BadTable { BadTable { line: rows.line, reason } }
