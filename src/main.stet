@@ -6,8 +6,9 @@ import ./block_table { BadTable }
 import ./chart
 import ./deposit { Deposit }
 import ./economics { Cost, Economics, Price, Recovery }
-import ./mill { Demand, PhaseDemand }
+import ./mill { Demand }
 import ./notation { Notation }
+import ./phase_demand { PhaseDemand }
 import ./plan
 import ./rock { Grade, Step }
 import ./sweep
@@ -105,11 +106,11 @@ fn is_behind_stdin(path: Path) -> Bool {
 
 fn demands_of(deposit: Deposit, settings: MillOptions) -> List<Demand> {
   spec phases = deposit.phases.map(phase => phase.name)
-  claim succeeds == mill.is_complete(phases, settings.usual_demand, settings.phase_demands)
+  claim succeeds == phase_demand.is_complete(phases, settings.usual_demand, settings.phase_demands)
   claim if succeeds { follows_options(result, deposit, settings) }
 
   names = deposit.phases.map(phase => phase.name)
-  mill.demands(names, settings.usual_demand, settings.phase_demands) catch e {
+  phase_demand.demands(names, settings.usual_demand, settings.phase_demands) catch e {
     fail Failure.cannot_start(match e {
       :missing(phase) =>
         "say how many tonnes fill the mill in \"{phase}\", with --mill or --mill-for"
@@ -121,7 +122,7 @@ fn demands_of(deposit: Deposit, settings: MillOptions) -> List<Demand> {
 
 spec fn follows_options(demands: [Demand], deposit: Deposit, settings: MillOptions) -> Bool {
   names = deposit.phases.map(phase => phase.name)
-  mill.are_demands_of(demands, names, settings.usual_demand, settings.phase_demands)
+  phase_demand.are_demands_of(demands, names, settings.usual_demand, settings.phase_demands)
 }
 
 fn break_even_of(given: BreakEvenOptions) -> Grade? {
