@@ -4,11 +4,11 @@ import unicode
 import ./axis { Axis }
 import ./curve { Split }
 import ./deposit { Deposit, Part }
-import ./mill { Demand }
+import ./mill { Demand, Policy }
 import ./notation { Notation }
 import ./panel { Frame, Series }
 import ./plot { Plot }
-import ./rock { Grade, Measure, Step }
+import ./rock { Grade, Measure }
 
 const style: Html = embed "style.html"
 const break_even_style: Html = embed "break_even_style.html"
@@ -27,9 +27,8 @@ data Place { left: Int, top: Int, width: Int }
 pub fn draw(
   deposit: Deposit,
   demands: [Demand],
+  policy: Policy,
   up_to: Grade?,
-  break_even: Grade?,
-  step: Step?,
   notation: Notation,
 ) -> Text {
   require demands.size == deposit.phases.size
@@ -37,48 +36,51 @@ pub fn draw(
   // Each phase gets one card, in order, with its own demand. All have the one break-even grade
   // and the one step.
   claim phase_card.calls.size == deposit.phases.size
-  claim before phase_card(phase, demand, grade, size, _, _, _) {
+  claim before phase_card(phase, demand, followed, _, _, _) {
     phase_card.calls.size < demands.size
       and phase == deposit.phases[phase_card.calls.size]
       and demand == demands[phase_card.calls.size]
-      and grade == break_even
-      and size == step
+      and followed == policy
   }
 
   claim if deposit.phases.size > 1 { whole_card called }
-  claim before whole_card(whole, grade, _, _, _) { whole == deposit.whole and grade == break_even }
+  claim before whole_card(whole, grade, _, _, _) {
+    whole == deposit.whole and grade == policy.break_even
+  }
 
   // Every plot has the same axis of cutoffs, and vertical axes that share their grid lines.
   claim before panel.draw(plotted, _, _) {
-    plotted.cutoff_axis == shared_axis(deposit.phases, demands, up_to, break_even, step)
+    plotted.cutoff_axis == shared_axis(deposit.phases, demands, policy, up_to)
       and plot.has_aligned_axes(plotted)
   }
 
-  cutoff_axis = shared_axis(deposit.phases, demands, up_to, break_even, step)
+  cutoff_axis = shared_axis(deposit.phases, demands, policy, up_to)
 
   // A single phase is the whole mine, so there's no need to show both.
   shows_whole = deposit.phases.size > 1
   count = deposit.phases.size + if shows_whole { 1 } else { 0 }
   var cards = List<Html>()
   if shows_whole {
-    cards.push(whole_card(deposit.whole, break_even, cutoff_axis, place_of(0, count), notation))
+    cards.push(
+      whole_card(deposit.whole, policy.break_even, cutoff_axis, place_of(0, count), notation)
+    )
   }
 
   for at, phase in deposit.phases {
     invariant phase_card.calls.size == at  // Each earlier phase has its one card.
 
     place = place_of(cards.size, count)
-    cards.push(phase_card(phase, demands[at], break_even, step, cutoff_axis, place, notation))
+    cards.push(phase_card(phase, demands[at], policy, cutoff_axis, place, notation))
   }
 
   height = place_of(count - 1, count).top + card_height + gap
-  styles: List<Html> = if break_even is none { [style] } else { [style, break_even_style] }
+  styles: List<Html> = if policy.break_even is none { [style] } else { [style, break_even_style] }
   page: Html = """
     <svg xmlns="http://www.w3.org/2000/svg" width="{page_width}" height="{height}" viewBox="0 0 {page_width} {height}">
     <title>Ore grade and tonnage curves</title>
     {styles}<rect width="{page_width}" height="{height}" fill="#f5f3ee"/>
     <text class="title" x="{gap}" y="40">Ore grade and tonnage curves</text>
-    {legend(break_even, step)}{cards}</svg>
+    {legend(policy)}{cards}</svg>
 
     """
   page.xml()
@@ -86,47 +88,31 @@ pub fn draw(
 
 // The axis goes to `up_to`, or by default to where the ore has all but run out. Either way, it's
 // extended to show the mark of every phase, and the break-even grade.
-fn shared_axis(
-  phases: [Part],
-  demands: [Demand],
-  up_to: Grade?,
-  break_even: Grade?,
-  step: Step?,
-) -> Axis {
+fn shared_axis(phases: [Part], demands: [Demand], policy: Policy, up_to: Grade?) -> Axis {
   proved require demands.size == phases.size
-  claim every at, phase in phases {
-    has_room_for_mark(result, phase, demands[at], break_even, step)
-  }
+  claim every at, phase in phases { has_room_for_mark(result, phase, demands[at], policy) }
 
-  claim reaches(result, break_even)
+  claim reaches(result, policy.break_even)
   claim reaches(result, up_to)
 
   var marks = List<Grade>()
   for at, phase in phases {
     invariant every done in 0..at {
-      if mill.supply(phases[done].curve, demands[done], break_even, step) is :fills(cutoff) {
+      if mill.supply(phases[done].curve, demands[done], policy) is :fills(cutoff) {
         marks.has(cutoff)
       }
     }
 
-    if mill.supply(phase.curve, demands[at], break_even, step) is :fills(cutoff) {
-      marks.push(cutoff)
-    }
+    if mill.supply(phase.curve, demands[at], policy) is :fills(cutoff) { marks.push(cutoff) }
   }
 
-  if break_even is some(grade) { marks.push(grade) }
+  if policy.break_even is some(grade) { marks.push(grade) }
   if up_to is some(end) { return axis.single(max(end, marks.max() else 0).units) }
   plot.axis_past(marks + phases.map(phase => plot.start_of_tail(phase.curve)))
 }
 
-spec fn has_room_for_mark(
-  cutoff_axis: Axis,
-  phase: Part,
-  demand: Demand,
-  break_even: Grade?,
-  step: Step?,
-) -> Bool {
-  if mill.supply(phase.curve, demand, break_even, step) is :fills(cutoff) {
+spec fn has_room_for_mark(cutoff_axis: Axis, phase: Part, demand: Demand, policy: Policy) -> Bool {
+  if mill.supply(phase.curve, demand, policy) is :fills(cutoff) {
     cutoff.units <= plot.top(cutoff_axis)
   } else {
     true
@@ -151,15 +137,15 @@ fn place_of(index: Int, count: Int) -> Place {
   }
 }
 
-fn legend(break_even: Grade?, step: Step?) -> Html {
+fn legend(policy: Policy) -> Html {
   curve_key: Html = "<path d='M0 0H27'/>"
   line_key: Html = "<line x2='27'/>"
   var keys = List<Html>(), x = gap
   for series in Series.all { keys.push(key(edit x, series.name, curve_key, series.title)) }
   keys.push(key(edit x, "demand", line_key, "Ore that fills the mill"))
-  cutoff_title = if step is none { "Highest cutoff that fills it" } else { "Working cutoff" }
+  cutoff_title = if policy.step is none { "Highest cutoff that fills it" } else { "Working cutoff" }
   keys.push(key(edit x, "cutoff", line_key, cutoff_title))
-  if break_even is not none {
+  if policy.break_even is not none {
     keys.push(key(edit x, "break-even", line_key, "Break-even grade"))
   }
 
@@ -214,14 +200,13 @@ fn whole_card(
 fn phase_card(
   phase: Part,
   demand: Demand,
-  break_even: Grade?,
-  step: Step?,
+  policy: Policy,
   cutoff_axis: Axis,
   place: Place,
   notation: Notation,
 ) -> Html {
-  proved require has_room_for_mark(cutoff_axis, phase, demand, break_even, step)
-  proved require reaches(cutoff_axis, break_even)
+  proved require has_room_for_mark(cutoff_axis, phase, demand, policy)
+  proved require reaches(cutoff_axis, policy.break_even)
 
   claim panel.draw called and panel.mark_demand called
   claim before panel.draw(shown, _, _) { plot.draws(shown, phase.curve) }
@@ -242,44 +227,44 @@ fn phase_card(
   }
 
   // The break-even grade is marked just when there is one.
-  claim if break_even is not none { panel.mark_break_even called }
+  claim if policy.break_even is not none { panel.mark_break_even called }
   claim before panel.mark_break_even(shown, frame, grade, _) {
     last panel.draw(shown, frame, _) returned _
-      and break_even == grade
+      and policy.break_even == grade
       and plot.is_exact_at(shown.points, phase.curve, grade)
   }
 
   // A phase is marked with its cutoff or with its shortfall, and never with both.
   claim panel.mark_cutoff called or panel.mark_shortfall called
   claim before panel.mark_cutoff(shown, _, marked, figures, _) {
-    mill.supply(phase.curve, demand, break_even, step) == :fills(marked)
+    mill.supply(phase.curve, demand, policy) == :fills(marked)
       and figures == phase.curve.at(marked)
       and plot.is_exact_at(shown.points, phase.curve, marked)
   }
 
   claim before panel.mark_shortfall(_, _, tonnes, lacking, _) {
-    tonnes == demand and mill.supply(phase.curve, demand, break_even, step) == :short(lacking)
+    tonnes == demand and mill.supply(phase.curve, demand, policy) == :short(lacking)
   }
 
   // The ore and waste that are stated are those of the blocks that are sent to the mill.
-  claim if break_even is not none { describe_split called }
+  claim if policy.break_even is not none { describe_split called }
   claim before describe_split(figures, _) {
     figures
-      == phase.curve.at(mill.supply(phase.curve, demand, break_even, step).lowest_sent(break_even))
+      == phase.curve.at(mill.supply(phase.curve, demand, policy).lowest_sent(policy.break_even))
   }
 
-  supply = mill.supply(phase.curve, demand, break_even, step)
+  supply = mill.supply(phase.curve, demand, policy)
   var marks: List<Grade> = if supply is :fills(cutoff) { [cutoff] } else { [] }
-  if break_even is some(grade) { marks.push(grade) }
+  if policy.break_even is some(grade) { marks.push(grade) }
   plotted = Plot(phase.curve, cutoff_axis, marks, demand * rock.grams_per_tonne)
-  frame = place.frame(break_even)
+  frame = place.frame(policy.break_even)
 
   var lines: List<Text> = [describe_rock(phase, notation)]
   var drawing: List<Html> = [
     panel.draw(plotted, frame, notation),
     panel.mark_demand(plotted, frame, demand),
   ]
-  if break_even is some(grade) {
+  if policy.break_even is some(grade) {
     drawing.push(panel.mark_break_even(plotted, frame, grade, notation))
   }
 
@@ -287,7 +272,7 @@ fn phase_card(
   match supply {
     :fills(cutoff) => {
       split = phase.curve.at(cutoff)
-      wording = if step is none { "cutoffs up to" } else { "a working cutoff of" }
+      wording = if policy.step is none { "cutoffs up to" } else { "a working cutoff of" }
       percent = notation.plain(cutoff)
       lines.push("The mill needs {needed}, and is filled at {wording} {percent}% Cu, which gives")
       lines.push(describe_split(split, notation))
@@ -295,7 +280,7 @@ fn phase_card(
     }
     :short(shortfall) => {
       lacking = "The mill needs {needed}, and is {notation.in_thousands(shortfall)} t short"
-      if break_even is some(grade) {
+      if policy.break_even is some(grade) {
         lines.push("{lacking} at break-even, which gives")
         lines.push(describe_split(phase.curve.at(grade), notation))
       } else {

@@ -1,5 +1,6 @@
 import ./block_table
 import ./lettering
+import ./rock { Step }
 
 fn chart_of(
   rows: Str,
@@ -11,7 +12,7 @@ fn chart_of(
   text = "volume,density,grade,phase\n{rows}"
   deposit = Deposit.parse(text)
   demands = List.filled(deposit.phases.size, demand)
-  draw(deposit, demands, up_to, break_even, step, block_table.notation_of(text))
+  draw(deposit, demands, Policy { break_even, step }, up_to, block_table.notation_of(text))
 }
 
 test "there's a card for each phase, and one for them all" {
@@ -69,7 +70,7 @@ expect not chart_of("1,2,1,A\n0,1,0,B").lower_ascii().contains("break-even")
 
 test "the axis reaches a mark that's beyond where it would end" {
   phases = Deposit.parse("volume,density,grade,phase\n1000,2,0.4,A\n1,2,9,A").phases
-  expect shared_axis(phases, [2], each(none, 0.5), none, none).top() >= 9_000_000
+  expect shared_axis(phases, [2], Policy {}, each(none, 0.5)).top() >= 9_000_000
 }
 
 // Any two blocks that a table may have, from those that weigh nothing to the heaviest.

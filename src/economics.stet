@@ -1,6 +1,6 @@
 // The break-even grade, at which a tonne of rock just pays for its milling.
 import ./curve { Curve }
-import ./mill { Demand }
+import ./mill { Demand, Policy }
 import ./rock { Grade, Measure, Step }
 
 // In US$ per pound of copper.
@@ -43,10 +43,9 @@ pub spec fn pays(economics: Economics, grade: Grade) -> Bool {
 // Whether or not a phase fills the mill, no block that it sends there loses money.
 pub proof fn no_block_loses_money(economics: Economics, curve: Curve, demand: Demand, step: Step?) {
   claim if economics.break_even() is some(least) {
+    supply = mill.supply(curve, demand, Policy { break_even: least, step })
     every block in curve.blocks {
-      if block.grade >= mill.supply(curve, demand, least, step).lowest_sent(least) {
-        pays(economics, block.grade)
-      }
+      if block.grade >= supply.lowest_sent(least) { pays(economics, block.grade) }
     }
   }
 }

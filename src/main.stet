@@ -6,7 +6,7 @@ import ./block_table { BadTable }
 import ./chart
 import ./deposit { Deposit }
 import ./economics { Cost, Economics, Price, Recovery }
-import ./mill { Demand }
+import ./mill { Demand, Policy }
 import ./notation { Notation }
 import ./phase_demand { PhaseDemand }
 import ./plan
@@ -165,45 +165,41 @@ spec fn is_break_even(found: Grade?, given: BreakEvenOptions) -> Bool {
   }
 }
 
+fn policy_of(money: BreakEvenOptions, cutoffs: CutoffOptions) -> Policy {
+  Policy { break_even: break_even_of(money), step: cutoffs.step }
+}
+
+spec fn is_policy(policy: Policy, money: BreakEvenOptions, cutoffs: CutoffOptions) -> Bool {
+  is_break_even(policy.break_even, money) and policy.step == cutoffs.step
+}
+
 fn run(options: Options) {
-  claim before chart.draw(drawn, demands, up_to, break_even, step, _) {
+  claim before chart.draw(drawn, demands, policy, up_to) {
     options.command is :chart(_, needs, money, cutoffs, asked)
       and follows_options(demands, drawn, needs)
+      and is_policy(policy, money, cutoffs)
       and up_to == asked.up_to
-      and is_break_even(break_even, money)
-      and step == cutoffs.step
   }
 
-  claim before plan.write(planned, demands, break_even, step, _, _) {
+  claim before plan.write(planned, demands, policy) {
     options.command is :plan(_, needs, money, cutoffs)
       and follows_options(demands, planned, needs)
-      and is_break_even(break_even, money)
-      and step == cutoffs.step
+      and is_policy(policy, money, cutoffs)
   }
 
   out = options.out?.path()
   match options.command {
     :chart(blocks, needs, money, cutoffs, settings) => {
-      break_even = break_even_of(money)
+      policy = policy_of(money, cutoffs)
       (deposit, notation) = read_table(blocks.path(), out)
-      svg = chart.draw(
-        deposit,
-        demands_of(deposit, needs),
-        settings.up_to,
-        break_even,
-        cutoffs.step,
-        notation,
-      )
+      svg = chart.draw(deposit, demands_of(deposit, needs), policy, settings.up_to, notation)
       io.save_or_print(out, add => add(svg))
     }
     :plan(blocks, needs, money, cutoffs) => {
-      break_even = break_even_of(money)
+      policy = policy_of(money, cutoffs)
       (deposit, notation) = read_table(blocks.path(), out)
       demands = demands_of(deposit, needs)
-      io.save_or_print(
-        out,
-        add => plan.write(deposit, demands, break_even, cutoffs.step, notation, add),
-      )
+      io.save_or_print(out, add => plan.write(deposit, demands, policy, notation, add))
     }
     :sweep(blocks, settings) => {
       (deposit, notation) = read_table(blocks.path(), out)

@@ -5,26 +5,34 @@ import ./rock { Grade, Measure, Step, grams_per_tonne, max_tonnes }
 // The tonnes of ore that fill the mill for the length of a phase.
 pub type Demand = Int where 1 <= it <= max_tonnes, "must be from 1 to 1000000000000 tonnes"
 
+// How cutoffs are chosen, which is the same for every phase.
+pub data Policy {
+  break_even: Grade? = none,  // No poorer rock is worth milling.
+  step: Step? = none,         // Cutoffs are rounded down to a multiple of this.
+}
+
 pub type Supply = fills(cutoff: Grade) | short(tonnes: Int)
 
 // The cutoff is the highest that fills the mill, or with a step, the working cutoff.
-pub fn supply(curve: Curve, demand: Demand, break_even: Grade?, step: Step? = none) -> Supply {
+pub fn supply(curve: Curve, demand: Demand, policy: Policy) -> Supply {
   // The cutoff fills the mill, to the gram, and isn't below the break-even grade.
   claim if result is :fills(cutoff) { rock.ore_grams(curve.blocks, cutoff) >= demand * 1_000_000 }
-  claim if break_even is some(least) and result is :fills(cutoff) { cutoff >= least }
+  claim if policy.break_even is some(least) and result is :fills(cutoff) { cutoff >= least }
 
   // With no step, the mill is filled at the cutoff and every lower one, but at none that's higher.
-  claim if step is none and result is :fills(highest) {
+  claim if policy.step is none and result is :fills(highest) {
     every cutoff: Grade { (curve.at(cutoff).ore >= demand) == (cutoff <= highest) }
   }
 
   // With a step, it's a multiple of that or else the break-even grade. Either way, no higher
   // multiple fills the mill.
-  claim if step is some(size) and result is :fills(working) and working.units % size.units != 0 {
-    break_even == working
+  claim if policy.step is some(size)
+      and result is :fills(working)
+      and working.units % size.units != 0 {
+    policy.break_even == working
   }
 
-  claim if step is some(size) and result is :fills(working) {
+  claim if policy.step is some(size) and result is :fills(working) {
     every cutoff: Grade {
       if cutoff > working and cutoff.units % size.units == 0 { curve.at(cutoff).ore < demand }
     }
@@ -32,19 +40,19 @@ pub fn supply(curve: Curve, demand: Demand, break_even: Grade?, step: Step? = no
 
   // A shortfall is what's missing when every block that's worth milling goes to the mill.
   claim if result is :short(tonnes) {
-    tonnes > 0 and curve.at(break_even else 0).ore + tonnes == demand
+    tonnes > 0 and curve.at(policy.break_even else 0).ore + tonnes == demand
   }
 
   // Those are the rule, and this is the harm that it must prevent. Whether the phase is short or
   // not, no block below the break-even grade is sent to the mill, or counted toward filling it.
-  claim if break_even is some(least) {
+  claim if policy.break_even is some(least) {
     result.lowest_sent(least) >= least
       and rock.ore_grams(curve.blocks, least) >= (demand - result.shortfall()) * 1_000_000
   }
 
-  least = break_even else 0
+  least = policy.break_even else 0
   if curve.highest_cutoff(demand * grams_per_tonne) is some(highest) and highest >= least {
-    size = step else return :fills(highest)
+    size = policy.step else return :fills(highest)
     return :fills(working_cutoff(highest, size, least))
   }
 

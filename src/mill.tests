@@ -2,35 +2,35 @@ import ./samples { Level, Sample, block, blocks_of, grade_of }
 
 test "the cutoff falls a whole grade at a time as the mill needs more" {
   curve = Curve([block(100, 0.5), block(200, 1.25), block(700, 0), block(300, 0.5)])
-  expect supply(curve, each(1, 200), none) == :fills(1.25)
-  expect supply(curve, each(201, 301, 600), none) == :fills(0.5)
-  expect supply(curve, each(601, 1300), none) == :fills(0)
-  expect supply(curve, 1301, none) == :short(1)
+  expect supply(curve, each(1, 200), Policy {}) == :fills(1.25)
+  expect supply(curve, each(201, 301, 600), Policy {}) == :fills(0.5)
+  expect supply(curve, each(601, 1300), Policy {}) == :fills(0)
+  expect supply(curve, 1301, Policy {}) == :short(1)
 }
 
-expect supply(Curve([block(999.999999, 1)]), 1000, none) == :short(1)
-expect supply(Curve([]), max_tonnes, none) == :short(max_tonnes)
+expect supply(Curve([block(999.999999, 1)]), 1000, Policy {}) == :short(1)
+expect supply(Curve([]), max_tonnes, Policy {}) == :short(max_tonnes)
 
 test "a block that weighs nothing doesn't set the cutoff" {
-  expect supply(Curve([block(0, 9), block(10, 1), block(0, 0.5)]), 10, none) == :fills(1)
+  expect supply(Curve([block(0, 9), block(10, 1), block(0, 0.5)]), 10, Policy {}) == :fills(1)
 }
 
 test "a cutoff is kept at the break-even grade, and lost just below it" {
   curve = Curve([block(100.5, 0.5), block(200, 1.25), block(700, 0), block(300, 0.5)])
-  expect supply(curve, 600, each(0, 0.499999, 0.5)) == :fills(0.5)
-  expect supply(curve, 600, each(0.500001, 1.25)) == :short(400)
-  expect supply(curve, 600, each(1.250001, 100)) == :short(600)
+  expect supply(curve, 600, Policy { break_even: each(0, 0.499999, 0.5) }) == :fills(0.5)
+  expect supply(curve, 600, Policy { break_even: each(0.500001, 1.25) }) == :short(400)
+  expect supply(curve, 600, Policy { break_even: each(1.250001, 100) }) == :short(600)
 }
 
 test "barren rock fills the mill only if it breaks even" {
   curve = Curve([block(54.9, 0.5), block(100, 0)])
-  expect supply(curve, 146, 0) == :fills(0)
-  expect supply(curve, 146, 0.000001) == :short(92)
-  expect supply(curve, 200, 0.000001) == :short(146)
+  expect supply(curve, 146, Policy { break_even: 0 }) == :fills(0)
+  expect supply(curve, 146, Policy { break_even: 0.000001 }) == :short(92)
+  expect supply(curve, 200, Policy { break_even: 0.000001 }) == :short(146)
 }
 
 fn rounded(grade: Grade, step: Step) -> Grade? {
-  supply(Curve([block(1, grade)]), 1, none, step).cutoff()
+  supply(Curve([block(1, grade)]), 1, Policy { step }).cutoff()
 }
 
 test "a working cutoff is rounded down to a multiple of the step" {
@@ -42,11 +42,14 @@ test "a working cutoff is rounded down to a multiple of the step" {
 test "a working cutoff stops at the break-even grade, whatever blocks lie between" {
   poorest: Grade = each(0.149999, 0.15, 0.189999, 0.19)
   curve = Curve([block(100, 0.197), block(each(0, 50), poorest)])
-  expect supply(curve, 100, 0.19, 0.05) == :fills(0.19)
+  expect supply(curve, 100, Policy { break_even: 0.19, step: 0.05 }) == :fills(0.19)
 }
 
 test "rounding doesn't fill a short phase with rock below the break-even grade" {
-  expect supply(Curve([block(100, 0.197), block(50, 0.17)]), 120, 0.19, 0.05) == :short(20)
+  expect supply(Curve([block(100, 0.197), block(50, 0.17)]), 120, Policy {
+    break_even: 0.19,
+    step: 0.05,
+  }) == :short(20)
 }
 
 type SmallDemand = Int where 1 <= it <= 200
@@ -64,5 +67,6 @@ test "matches trying every cutoff" (
     if ore >= demand * 1000 { expected = :fills(grade_of(level)) }
   }
 
-  expect supply(Curve(blocks_of(samples)), demand, break_even.map(grade_of)) == expected
+  policy = Policy { break_even: break_even.map(grade_of) }
+  expect supply(Curve(blocks_of(samples)), demand, policy) == expected
 }

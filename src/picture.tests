@@ -3,7 +3,7 @@ import ./block_table { Phase }
 import ./chart
 import ./deposit { Deposit }
 import ./lettering
-import ./mill { Demand }
+import ./mill { Demand, Policy }
 import ./model { BreakEven, CutoffStep, Figures, Mine, Share }
 import ./reading { Card, Chart, Scale }
 import ./rock { Block, Grade, Measure, Step }
@@ -232,7 +232,7 @@ fn draw_and_check(
 ) -> Chart {
   text = model.table_of(phases)
   notation = block_table.notation_of(text)
-  svg = chart.draw(Deposit.parse(text), demands, up_to, break_even, step, notation)
+  svg = chart.draw(Deposit.parse(text), demands, Policy { break_even, step }, up_to, notation)
   check_chart(svg, phases, demands, up_to, break_even, step)
   reading.read_chart(svg)
 }

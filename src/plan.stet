@@ -1,9 +1,9 @@
 // What each phase sends to the mill, as CSV.
 import ./curve { Pile, Split }
 import ./deposit { Deposit, Part, ore_adds_up }
-import ./mill { Demand }
+import ./mill { Demand, Policy }
 import ./notation { Notation }
-import ./rock { Grade, Measure, Step, Tonnes, ore_grams, ore_metal, total_grams }
+import ./rock { Grade, Measure, Tonnes, ore_grams, ore_metal, total_grams }
 import ./sheet { Sheet }
 
 // The sum of the demands of very many phases may not fit in an Int.
@@ -31,45 +31,43 @@ const headings: List<Text> = [
 pub fn write<E>(
   deposit: Deposit,
   demands: [Demand],
-  break_even: Grade?,
-  step: Step?,
+  policy: Policy,
   notation: Notation,
   add: fn([u8]) fails E,
 ) {
   require demands.size == deposit.phases.size
-  claim before rows_of(planned, tonnes, grade, size) {
-    planned == deposit and tonnes == demands and grade == break_even and size == step
+  claim before rows_of(planned, tonnes, followed) {
+    planned == deposit and tonnes == demands and followed == policy
   }
 
   var sheet = Sheet(notation)
   add(sheet.header(headings))
-  for row in rows_of(deposit, demands, break_even, step) { add(sheet.row(row.cells(sheet))) }
+  for row in rows_of(deposit, demands, policy) { add(sheet.row(row.cells(sheet))) }
 }
 
-fn rows_of(deposit: Deposit, demands: [Demand], break_even: Grade?, step: Step?) -> List<Row> {
+fn rows_of(deposit: Deposit, demands: [Demand], policy: Policy) -> List<Row> {
   proved require demands.size == deposit.phases.size
 
   // "All phases" comes first, and then each phase in order, with its own demand.
   claim result.size == deposit.phases.size + 1
-  claim is_whole_row(result[0], deposit.whole, result[1..], break_even)
+  claim is_whole_row(result[0], deposit.whole, result[1..], policy.break_even)
   claim every at, phase in deposit.phases {
-    is_phase_row(result[at + 1], phase, demands[at], break_even, step)
+    is_phase_row(result[at + 1], phase, demands[at], policy)
   }
 
-  phases =
-    List.filled_by(demands.size, at => phase_row(deposit.phases[at], demands[at], break_even, step))
-  proof all_is_worth_milling(phases, deposit.phases, break_even)
-  proof ore_adds_up(deposit, break_even else 0)
-  [whole_row(deposit.whole, phases, break_even)] + phases
+  phases = List.filled_by(demands.size, at => phase_row(deposit.phases[at], demands[at], policy))
+  proof all_is_worth_milling(phases, deposit.phases, policy.break_even)
+  proof ore_adds_up(deposit, policy.break_even else 0)
+  [whole_row(deposit.whole, phases, policy.break_even)] + phases
 }
 
-fn phase_row(phase: Part, demand: Demand, break_even: Grade?, step: Step?) -> Row {
-  claim is_phase_row(result, phase, demand, break_even, step)
-  claim is_worth_milling(result.sent.grams, phase, break_even)
+fn phase_row(phase: Part, demand: Demand, policy: Policy) -> Row {
+  claim is_phase_row(result, phase, demand, policy)
+  claim is_worth_milling(result.sent.grams, phase, policy.break_even)
 
-  supply = mill.supply(phase.curve, demand, break_even, step)
-  sent = phase.curve.ore(supply.lowest_sent(break_even))
-  Row(phase, demand, break_even, supply.cutoff(), sent, supply.shortfall())
+  supply = mill.supply(phase.curve, demand, policy)
+  sent = phase.curve.ore(supply.lowest_sent(policy.break_even))
+  Row(phase, demand, policy.break_even, supply.cutoff(), sent, supply.shortfall())
 }
 
 // Each phase decides which of its blocks are sent. They're added up in grams, and rounded once.
@@ -100,20 +98,14 @@ fn Row.new(
 }
 
 // A phase's row has the same supply and the same split as its card on the chart.
-spec fn is_phase_row(
-  row: Row,
-  phase: Part,
-  demand: Demand,
-  break_even: Grade?,
-  step: Step?,
-) -> Bool {
-  (lowest, is_marked) = match mill.supply(phase.curve, demand, break_even, step) {
+spec fn is_phase_row(row: Row, phase: Part, demand: Demand, policy: Policy) -> Bool {
+  (lowest, is_marked) = match mill.supply(phase.curve, demand, policy) {
     :fills(cutoff) => (cutoff, row.cutoff == cutoff and row.shortfall == 0)
-    :short(tonnes) => (break_even else 0, row.cutoff is none and row.shortfall == tonnes)
+    :short(tonnes) => (policy.break_even else 0, row.cutoff is none and row.shortfall == tonnes)
   }
 
   is_marked
-    and describes(row, phase, break_even)
+    and describes(row, phase, policy.break_even)
     and row.demand == demand
     and row.split == phase.curve.at(lowest)
     and row.sent.grams == ore_grams(phase.curve.blocks, lowest)

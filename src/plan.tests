@@ -1,6 +1,6 @@
 import ./block_table { Phase }
 import ./model { BreakEven, CutoffStep, Mine, Share }
-import ./rock { max_tonnes }
+import ./rock { Step, max_tonnes }
 import ./samples { block }
 
 fn planned(
@@ -12,7 +12,13 @@ fn planned(
   text = model.table_of(phases)
   var output = List<u8>()
   notation = block_table.notation_of(text)
-  write(Deposit.parse(text), demands, break_even, step, notation, bytes => output.extend(bytes))
+  write(
+    Deposit.parse(text),
+    demands,
+    Policy { break_even, step },
+    notation,
+    bytes => output.extend(bytes),
+  )
   output.utf8_lossy().lines().map(line => "{line}")
 }
 
