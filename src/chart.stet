@@ -6,7 +6,7 @@ import ./curve { Split }
 import ./deposit { Deposit, Part }
 import ./mill { Demand, Policy }
 import ./notation { Notation }
-import ./panel { Frame, Series }
+import ./panel { Frame, Panel, Series }
 import ./plot { Plot }
 import ./rock { Grade, Measure }
 
@@ -49,9 +49,9 @@ pub fn draw(
   }
 
   // Every plot has the same axis of cutoffs, and vertical axes that share their grid lines.
-  claim before panel.draw(plotted, _, _) {
-    plotted.cutoff_axis == shared_axis(deposit.phases, demands, policy, up_to)
-      and plot.has_aligned_axes(plotted)
+  claim before Panel.draw(shown) {
+    shown.plot.cutoff_axis == shared_axis(deposit.phases, demands, policy, up_to)
+      and plot.has_aligned_axes(shown.plot)
   }
 
   cutoff_axis = shared_axis(deposit.phases, demands, policy, up_to)
@@ -173,26 +173,24 @@ fn whole_card(
 ) -> Html {
   proved require reaches(cutoff_axis, break_even)
 
-  claim panel.draw called
-  claim before panel.draw(plotted, _, _) { plot.draws(plotted, whole.curve) }
+  claim Panel.draw called
+  claim before Panel.draw(shown) { plot.draws(shown.plot, whole.curve) }
   claim before card(name, _, _, _) { name == whole.name }
 
   // The break-even grade is marked just when there is one, on the very axes that are drawn.
-  claim if break_even is not none { panel.mark_break_even called }
-  claim before panel.mark_break_even(shown, frame, grade, _) {
-    last panel.draw(shown, frame, _) returned _
+  claim if break_even is not none { Panel.mark_break_even called }
+  claim before Panel.mark_break_even(shown, grade) {
+    last Panel.draw(shown) returned _
       and break_even == grade
-      and plot.is_exact_at(shown.points, whole.curve, grade)
+      and plot.is_exact_at(shown.plot.points, whole.curve, grade)
   }
 
   marks: List<Grade> = if break_even is some(grade) { [grade] } else { [] }
   plotted = Plot(whole.curve, cutoff_axis, marks, 0)
-  frame = place.frame(break_even)
+  panel = Panel { plot: plotted, frame: place.frame(break_even), notation }
 
-  var drawing: List<Html> = [panel.draw(plotted, frame, notation)]
-  if break_even is some(grade) {
-    drawing.push(panel.mark_break_even(plotted, frame, grade, notation))
-  }
+  var drawing: List<Html> = [panel.draw()]
+  if break_even is some(grade) { drawing.push(panel.mark_break_even(grade)) }
 
   card(whole.name, [describe_rock(whole, notation)], Html.join(drawing), place)
 }
@@ -208,41 +206,37 @@ fn phase_card(
   proved require has_room_for_mark(cutoff_axis, phase, demand, policy)
   proved require reaches(cutoff_axis, policy.break_even)
 
-  claim panel.draw called and panel.mark_demand called
-  claim before panel.draw(shown, _, _) { plot.draws(shown, phase.curve) }
-  claim before panel.mark_demand(shown, _, tonnes) {
-    tonnes == demand and demand * 1_000_000 <= plot.top(shown.ore_axis)
+  claim Panel.draw called and Panel.mark_demand called
+  claim before Panel.draw(shown) { plot.draws(shown.plot, phase.curve) }
+  claim before Panel.mark_demand(shown, tonnes) {
+    tonnes == demand and demand * 1_000_000 <= plot.top(shown.plot.ore_axis)
   }
 
   claim before card(name, _, _, _) { name == phase.name }
 
   // The marks are placed on the very axes that are drawn.
-  claim before panel.mark_demand(shown, frame, _) { last panel.draw(shown, frame, _) returned _ }
-  claim before panel.mark_cutoff(shown, frame, _, _, _) {
-    last panel.draw(shown, frame, _) returned _
-  }
+  claim before Panel.mark_demand(shown) { last Panel.draw(shown) returned _ }
+  claim before Panel.mark_cutoff(shown) { last Panel.draw(shown) returned _ }
 
-  claim before panel.mark_shortfall(shown, frame, _, _, _) {
-    last panel.draw(shown, frame, _) returned _
-  }
+  claim before Panel.mark_shortfall(shown) { last Panel.draw(shown) returned _ }
 
   // The break-even grade is marked just when there is one.
-  claim if policy.break_even is not none { panel.mark_break_even called }
-  claim before panel.mark_break_even(shown, frame, grade, _) {
-    last panel.draw(shown, frame, _) returned _
+  claim if policy.break_even is not none { Panel.mark_break_even called }
+  claim before Panel.mark_break_even(shown, grade) {
+    last Panel.draw(shown) returned _
       and policy.break_even == grade
-      and plot.is_exact_at(shown.points, phase.curve, grade)
+      and plot.is_exact_at(shown.plot.points, phase.curve, grade)
   }
 
   // A phase is marked with its cutoff or with its shortfall, and never with both.
-  claim panel.mark_cutoff called or panel.mark_shortfall called
-  claim before panel.mark_cutoff(shown, _, marked, figures, _) {
+  claim Panel.mark_cutoff called or Panel.mark_shortfall called
+  claim before Panel.mark_cutoff(shown, marked, figures) {
     mill.supply(phase.curve, demand, policy) == :fills(marked)
       and figures == phase.curve.at(marked)
-      and plot.is_exact_at(shown.points, phase.curve, marked)
+      and plot.is_exact_at(shown.plot.points, phase.curve, marked)
   }
 
-  claim before panel.mark_shortfall(_, _, tonnes, lacking, _) {
+  claim before Panel.mark_shortfall(_, tonnes, lacking) {
     tonnes == demand and mill.supply(phase.curve, demand, policy) == :short(lacking)
   }
 
@@ -257,16 +251,11 @@ fn phase_card(
   var marks: List<Grade> = if supply is :fills(cutoff) { [cutoff] } else { [] }
   if policy.break_even is some(grade) { marks.push(grade) }
   plotted = Plot(phase.curve, cutoff_axis, marks, demand * rock.grams_per_tonne)
-  frame = place.frame(policy.break_even)
+  panel = Panel { plot: plotted, frame: place.frame(policy.break_even), notation }
 
   var lines: List<Text> = [describe_rock(phase, notation)]
-  var drawing: List<Html> = [
-    panel.draw(plotted, frame, notation),
-    panel.mark_demand(plotted, frame, demand),
-  ]
-  if policy.break_even is some(grade) {
-    drawing.push(panel.mark_break_even(plotted, frame, grade, notation))
-  }
+  var drawing: List<Html> = [panel.draw(), panel.mark_demand(demand)]
+  if policy.break_even is some(grade) { drawing.push(panel.mark_break_even(grade)) }
 
   needed = "{notation.in_thousands(demand)} t"
   match supply {
@@ -276,7 +265,7 @@ fn phase_card(
       percent = notation.plain(cutoff)
       lines.push("The mill needs {needed}, and is filled at {wording} {percent}% Cu, which gives")
       lines.push(describe_split(split, notation))
-      drawing.push(panel.mark_cutoff(plotted, frame, cutoff, split, notation))
+      drawing.push(panel.mark_cutoff(cutoff, split))
     }
     :short(shortfall) => {
       lacking = "The mill needs {needed}, and is {notation.in_thousands(shortfall)} t short"
@@ -287,7 +276,7 @@ fn phase_card(
         lines.push("{lacking} even with no cutoff")
       }
 
-      drawing.push(panel.mark_shortfall(plotted, frame, demand, shortfall, notation))
+      drawing.push(panel.mark_shortfall(demand, shortfall))
     }
   }
 

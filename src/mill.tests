@@ -46,10 +46,8 @@ test "a working cutoff stops at the break-even grade, whatever blocks lie betwee
 }
 
 test "rounding doesn't fill a short phase with rock below the break-even grade" {
-  expect supply(Curve([block(100, 0.197), block(50, 0.17)]), 120, Policy {
-    break_even: 0.19,
-    step: 0.05,
-  }) == :short(20)
+  curve = Curve([block(100, 0.197), block(50, 0.17)])
+  expect supply(curve, 120, Policy { break_even: 0.19, step: 0.05 }) == :short(20)
 }
 
 type SmallDemand = Int where 1 <= it <= 200

@@ -1,4 +1,4 @@
-// Draws one plot: its grid, its axes and its three curves.
+// Draws one plot: its grid, its axes, its three curves and the marks on them.
 import markup
 import ./axis { Axis }
 import ./curve { Split }
@@ -9,6 +9,9 @@ import ./rock { Grade, grams_per_tonne }
 
 // The rectangle that the curves fill, in pixels. Their axes are outside it.
 pub data Frame { left: Int, top: Int, right: Int, bottom: Int }
+
+// The curves and their marks are all drawn from one of these, so they share their scales.
+pub data Panel { plot: Plot, frame: Frame, notation: Notation }
 
 // Each name is also a class in style.html.
 pub table Series | title: Str {
@@ -36,20 +39,20 @@ fn Series.value(self, split: Split) -> Int? {
 
 fn pixels(position: F64) -> Text { position.to_fixed(1).without_trailing_zeros() }
 
-fn Frame.x(self, cutoff_axis: Axis, value: Int) -> F64 {
-  F64(@left) + F64(@right - @left) * cutoff_axis.fraction(value)
+fn Panel.x(self, cutoff: Int) -> F64 {
+  F64(@frame.left) + F64(@frame.right - @frame.left) * @plot.cutoff_axis.fraction(cutoff)
 }
 
-fn Frame.y(self, axis: Axis, value: Int) -> F64 {
-  F64(@bottom) - F64(@bottom - @top) * axis.fraction(value)
+fn Panel.y(self, axis: Axis, value: Int) -> F64 {
+  F64(@frame.bottom) - F64(@frame.bottom - @frame.top) * axis.fraction(value)
 }
 
-pub fn draw(plot: Plot, frame: Frame, notation: Notation) -> Html {
-  var parts: List<Html> = [grid(plot, frame, notation)]
+pub fn Panel.draw(self) -> Html {
+  var parts: List<Html> = [@grid()]
   for series in Series.all {
     parts.push("""
       <g class="{series.name}">
-      {vertical_axis(series, plot, frame, notation)}<path d="{staircase(series, plot, frame)}"/>
+      {@vertical_axis(series)}<path d="{@staircase(series)}"/>
       </g>
 
       """)
@@ -58,17 +61,18 @@ pub fn draw(plot: Plot, frame: Frame, notation: Notation) -> Html {
   Html.join(parts)
 }
 
-fn grid(plot: Plot, frame: Frame, notation: Notation) -> Html {
-  Frame { left, top, right, bottom } = frame
+fn Panel.grid(self) -> Html {
+  Frame { left, top, right, bottom } = @frame
   var parts = List<Html>()
-  for tick, label in plot.cutoff_axis.labels() {
-    x = pixels(frame.x(plot.cutoff_axis, tick * plot.cutoff_axis.step))
+  for tick, label in @plot.cutoff_axis.labels() {
+    x = pixels(@x(tick * @plot.cutoff_axis.step))
     parts.push("<line class='grid' x1='{x}' x2='{x}' y1='{top}' y2='{bottom}'/>")
-    parts.push("<text class='middle' x='{x}' y='{bottom + 19}'>{notation.localize(label)}</text>\n")
+    shown = @notation.localize(label)
+    parts.push("<text class='middle' x='{x}' y='{bottom + 19}'>{shown}</text>\n")
   }
 
-  for tick in 0..=plot.ore_axis.intervals {
-    y = pixels(frame.y(plot.ore_axis, tick * plot.ore_axis.step))
+  for tick in 0..=@plot.ore_axis.intervals {
+    y = pixels(@y(@plot.ore_axis, tick * @plot.ore_axis.step))
     class = if tick == 0 { "base" } else { "grid" }
     parts.push("<line class='{class}' x1='{left}' x2='{right}' y1='{y}' y2='{y}'/>\n")
   }
@@ -79,24 +83,24 @@ fn grid(plot: Plot, frame: Frame, notation: Notation) -> Html {
 }
 
 // Ore is on the left, and the other two are side by side on the right.
-fn vertical_axis(series: Series, plot: Plot, frame: Frame, notation: Notation) -> Html {
-  axis = series.axis(plot)
+fn Panel.vertical_axis(self, series: Series) -> Html {
+  axis = series.axis(@plot)
   unit = axis.mass_unit()
   (x, outward, heading, labels) = match series {
-    :ore => (frame.left, -1, "Ore, {unit.symbol}", axis.labels(unit.tonnes))
-    :grade => (frame.right, 1, "Grade, %", axis.labels())
-    :copper => (frame.right + 62, 1, "Cu, {unit.symbol}", axis.labels(unit.tonnes))
+    :ore => (@frame.left, -1, "Ore, {unit.symbol}", axis.labels(unit.tonnes))
+    :grade => (@frame.right, 1, "Grade, %", axis.labels())
+    :copper => (@frame.right + 62, 1, "Cu, {unit.symbol}", axis.labels(unit.tonnes))
   }
 
   anchor = if outward < 0 { "end" } else { "start" }
   var parts: List<Html> = [
-    "<text class='{anchor}' x='{x + 6 * outward}' y='{frame.top - 14}'>{heading}</text>",
-    "<line x1='{x}' x2='{x}' y1='{frame.top}' y2='{frame.bottom}'/>\n",
+    "<text class='{anchor}' x='{x + 6 * outward}' y='{@frame.top - 14}'>{heading}</text>",
+    "<line x1='{x}' x2='{x}' y1='{@frame.top}' y2='{@frame.bottom}'/>\n",
   ]
   for tick, label in labels {
-    y = pixels(frame.y(axis, tick * axis.step))
+    y = pixels(@y(axis, tick * axis.step))
     parts.push("<line class='tick' x1='{x}' x2='{x + 5 * outward}' y1='{y}' y2='{y}'/>")
-    shown = notation.localize(label)
+    shown = @notation.localize(label)
     parts.push("<text class='{anchor}' x='{x + 9 * outward}' y='{y}' dy='4'>{shown}</text>\n")
   }
 
@@ -104,36 +108,30 @@ fn vertical_axis(series: Series, plot: Plot, frame: Frame, notation: Notation) -
 }
 
 // Blocks of equal grade switch together, so the curve moves in steps, and never on a slope.
-fn staircase(series: Series, plot: Plot, frame: Frame) -> Text {
+fn Panel.staircase(self, series: Series) -> Text {
   var path = ""
-  for point in plot.points {
+  for point in @plot.points {
     value = series.value(point.split) else break
-    y = pixels(frame.y(series.axis(plot), value))
-    path.add(if path.is_empty() { "M{frame.left} {y}" } else { "V{y}" })
-    path.add("H{pixels(frame.x(plot.cutoff_axis, point.cutoff.units))}")
+    y = pixels(@y(series.axis(@plot), value))
+    path.add(if path.is_empty() { "M{@frame.left} {y}" } else { "V{y}" })
+    path.add("H{pixels(@x(point.cutoff.units))}")
   }
 
   path
 }
 
 // Marks a cutoff that fills the mill, with a dot where it crosses each curve.
-pub fn mark_cutoff(
-  plot: Plot,
-  frame: Frame,
-  cutoff: Grade,
-  split: Split,
-  notation: Notation,
-) -> Html {
-  x = pixels(frame.x(plot.cutoff_axis, cutoff.units))
-  anchor = anchor_at(plot.cutoff_axis, cutoff)
-  percent = notation.plain(cutoff)
+pub fn Panel.mark_cutoff(self, cutoff: Grade, split: Split) -> Html {
+  x = pixels(@x(cutoff.units))
+  anchor = @anchor_at(cutoff)
+  percent = @notation.plain(cutoff)
   var parts: List<Html> = [
-    "<g class='cutoff'><line x1='{x}' x2='{x}' y1='{frame.top - 8}' y2='{frame.bottom}'/>",
-    "<text class='{anchor}' x='{x}' y='{frame.top - 14}'>Cutoff {percent}%</text></g>\n",
+    "<g class='cutoff'><line x1='{x}' x2='{x}' y1='{@frame.top - 8}' y2='{@frame.bottom}'/>",
+    "<text class='{anchor}' x='{x}' y='{@frame.top - 14}'>Cutoff {percent}%</text></g>\n",
   ]
   for series in Series.all {
     value = series.value(split) else panic("a cutoff that fills the mill leaves some ore")
-    y = pixels(frame.y(series.axis(plot), value))
+    y = pixels(@y(series.axis(@plot), value))
     parts.push("<g class='{series.name}'><circle cx='{x}' cy='{y}' r='4.5'/></g>\n")
   }
 
@@ -144,43 +142,37 @@ pub fn mark_cutoff(
 // that of the cutoff or the shortfall, so they can't meet however near the lines are.
 pub const break_even_row = 16
 
-pub fn mark_break_even(plot: Plot, frame: Frame, grade: Grade, notation: Notation) -> Html {
-  x = pixels(frame.x(plot.cutoff_axis, grade.units))
-  anchor = anchor_at(plot.cutoff_axis, grade)
-  y = frame.top - 14 - break_even_row
+pub fn Panel.mark_break_even(self, grade: Grade) -> Html {
+  x = pixels(@x(grade.units))
+  anchor = @anchor_at(grade)
+  y = @frame.top - 14 - break_even_row
   """
-    <g class="break-even"><line x1="{x}" x2="{x}" y1="{frame.top - 8}" y2="{frame.bottom}"/>
-    <text class="{anchor}" x="{x}" y="{y}">Break-even {notation.plain(grade)}%</text></g>
+    <g class="break-even"><line x1="{x}" x2="{x}" y1="{@frame.top - 8}" y2="{@frame.bottom}"/>
+    <text class="{anchor}" x="{x}" y="{y}">Break-even {@notation.plain(grade)}%</text></g>
 
     """
 }
 
 // Keeps the label of a vertical line between the sides of the frame.
-fn anchor_at(cutoff_axis: Axis, grade: Grade) -> Str {
-  along = cutoff_axis.fraction(grade.units)
+fn Panel.anchor_at(self, grade: Grade) -> Str {
+  along = @plot.cutoff_axis.fraction(grade.units)
   if along < 0.2 { "start" } else if along > 0.8 { "end" } else { "middle" }
 }
 
-pub fn mark_demand(plot: Plot, frame: Frame, demand: Demand) -> Html {
-  y = pixels(frame.y(plot.ore_axis, demand * grams_per_tonne))
-  "<g class='demand'><line x1='{frame.left}' x2='{frame.right}' y1='{y}' y2='{y}'/></g>\n"
+pub fn Panel.mark_demand(self, demand: Demand) -> Html {
+  y = pixels(@y(@plot.ore_axis, demand * grams_per_tonne))
+  "<g class='demand'><line x1='{@frame.left}' x2='{@frame.right}' y1='{y}' y2='{y}'/></g>\n"
 }
 
 // Shades the gap between what a phase sends to the mill and the mill's demand.
-pub fn mark_shortfall(
-  plot: Plot,
-  frame: Frame,
-  demand: Demand,
-  shortfall: Int,
-  notation: Notation,
-) -> Html {
-  top = frame.y(plot.ore_axis, demand * grams_per_tonne)
-  bottom = frame.y(plot.ore_axis, (demand - shortfall) * grams_per_tonne)
-  Frame { left, right, .. } = frame
+pub fn Panel.mark_shortfall(self, demand: Demand, shortfall: Int) -> Html {
+  top = @y(@plot.ore_axis, demand * grams_per_tonne)
+  bottom = @y(@plot.ore_axis, (demand - shortfall) * grams_per_tonne)
+  Frame { left, right, .. } = @frame
   middle = (left + right) / 2
   """
     <g class="short"><rect x="{left}" y="{pixels(top)}" width="{right - left}" height="{pixels(bottom - top)}"/>
-    <text class="middle" x="{middle}" y="{frame.top - 14}">Shortfall {notation.in_thousands(shortfall)} t</text></g>
+    <text class="middle" x="{middle}" y="{@frame.top - 14}">Shortfall {@notation.in_thousands(shortfall)} t</text></g>
 
     """
 }
