@@ -1,6 +1,6 @@
 import ./block_table
 import ./lettering
-import ./rock { Step }
+import ./rock { Measure, Step }
 
 fn chart_of(
   rows: Str,
@@ -70,7 +70,8 @@ expect not chart_of("1,2,1,A\n0,1,0,B").lower_ascii().contains("break-even")
 
 test "the axis reaches a mark that's beyond where it would end" {
   phases = Deposit.parse("volume,density,grade,phase\n1000,2,0.4,A\n1,2,9,A").phases
-  expect shared_axis(phases, [2], Policy {}, each(none, 0.5)).top() >= 9_000_000
+  feeds = feeds_of(phases, [2], Policy {})
+  expect shared_axis(phases, feeds, none, each(none, 0.5)).top() >= 9_000_000
 }
 
 // Any two blocks that a table may have, from those that weigh nothing to the heaviest.

@@ -13,6 +13,9 @@ pub data Policy {
 
 pub type Supply = fills(cutoff: Grade) | short(tonnes: Int)
 
+// What the mill needs from a phase, and how the phase meets that.
+pub data Feed { demand: Demand, supply: Supply }
+
 // The cutoff is the highest that fills the mill, or with a step, the working cutoff.
 pub fn supply(curve: Curve, demand: Demand, policy: Policy) -> Supply {
   // The cutoff fills the mill, to the gram, and isn't below the break-even grade.

@@ -102,6 +102,10 @@ spec fn is_on_axes(split: Split, plot: Plot) -> Bool {
 
 pub spec fn top(axis: Axis) -> Int { axis.step * axis.intervals }
 
+pub spec fn reaches(cutoff_axis: Axis, grade: Grade?) -> Bool {
+  if grade is some(mark) { mark.units <= top(cutoff_axis) } else { true }
+}
+
 fn cutoffs_to_sample(curve: Curve, cutoff_axis: Axis, marks: [Grade]) -> List<Grade> {
   spec end = top(cutoff_axis)
   claim every at in 1..result.size { result[at - 1] <= result[at] }
