@@ -75,13 +75,16 @@ fn least_fill(extents: [Extent], intervals: Intervals) -> F64 {
   least
 }
 
+// A Measure's text always has this many digits after its point.
+const measure_places = 6
+
 // Labels the ticks from 0 up, in multiples of `unit`, which is a power of ten. They all get as many
 // places as the step needs.
 pub fn Axis.labels(self, unit: Int = 1) -> List<Text> {
   places = rock.plain(Measure.units(@step / unit)).cut('.').1?.size else 0
   List.filled_by(@intervals + 1, tick => {
     digits = Measure.units(@step / unit * tick).text()
-    digits[..digits.size - if places == 0 { 7 } else { 6 - places }]
+    digits[..digits.size - (measure_places - places)].trim_suffix(".")
   })
 }
 

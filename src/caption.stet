@@ -4,7 +4,9 @@ import ./mill { Feed, Policy }
 import ./notation { Notation }
 import ./rock { Grade, Measure }
 
-// Returns up to three lines. The whole mine has no `feed`, and gets only the first.
+pub const max_lines = 3
+
+// The whole mine has no `feed`, and gets only the first line.
 pub fn lines(curve: Curve, feed: Feed?, policy: Policy, notation: Notation) -> List<Text> {
   // The ore and waste that are stated are those of the blocks that are sent to the mill.
   claim if feed is not none and policy.break_even is not none { describe_split called }

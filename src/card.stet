@@ -112,16 +112,28 @@ fn marked(panel: Panel, curve: Curve, feed: Feed?, break_even: Grade?) -> List<H
   drawing
 }
 
-fn Place.frame(self, break_even: Grade?) -> Frame {
-  top = if break_even is none { 130 } else { 130 + panel.break_even_row }
-  Frame { left: 66, top, right: @width - 126, bottom: card_height - 52 }
-}
+// The caption's lines are this far apart, in pixels, and the first has its baseline here.
+const line_height = 18
+const first_line = 50
+
+// Every card keeps room for the longest caption, so that plots side by side are level.
+const caption_bottom = first_line + caption.max_lines * line_height
 
 fn lead(lines: [Text]) -> List<Html> {
-  List.filled_by(
-    lines.size,
-    at => "<text class='lead' x='18' y='{50 + 18 * at}'>{lines[at]}</text>\n",
-  )
+  List.filled_by(lines.size, at => {
+    "<text class='lead' x='18' y='{first_line + line_height * at}'>{lines[at]}</text>\n"
+  })
+}
+
+// The plot fills what the caption and the panel's own lettering leave of the card.
+fn Place.frame(self, break_even: Grade?) -> Frame {
+  extra_row = if break_even is none { 0 } else { panel.break_even_row }
+  Frame {
+    left: panel.left_margin,
+    top: caption_bottom + extra_row + panel.top_margin,
+    right: @width - panel.right_margin,
+    bottom: card_height - panel.bottom_margin,
+  }
 }
 
 // This many of the widest letters fit across the narrowest card.

@@ -10,6 +10,8 @@ import ./plot { reaches }
 import ./rock { Grade }
 
 const style: Html = embed "style.html"
+
+// This is a sheet of its own, so that a chart with no break-even grade doesn't mention one at all.
 const break_even_style: Html = embed "break_even_style.html"
 
 // In pixels.
@@ -125,8 +127,8 @@ fn place_of(index: Int, count: Int) -> Place {
 }
 
 fn legend(policy: Policy) -> Html {
-  curve_key: Html = "<path d='M0 0H27'/>"
-  line_key: Html = "<line x2='27'/>"
+  curve_key: Html = "<path d='M0 0H{sample_width}'/>"
+  line_key: Html = "<line x2='{sample_width}'/>"
   var keys = List<Html>(), x = gap
   for series in Series.all { keys.push(key(edit x, series.name, curve_key, series.title)) }
   keys.push(key(edit x, "demand", line_key, "Ore that fills the mill"))
@@ -139,9 +141,17 @@ fn legend(policy: Policy) -> Html {
   Html.join(keys)
 }
 
+// In pixels. An entry of the legend is a sample of its line, its title, and a space.
+const sample_width = 27
+const title_left = sample_width + 8
+const space_after_key = 35
+
+// We can't measure text, but this is about the average in the legend's type.
+const letter_width = 6
+
 // Draws one entry of the legend at x, and moves x past it.
 fn key(edit x: Int, class: Str, sample: Html, title: Str) -> Html {
   left = x
-  x += 70 + 6 * title.size
-  "<g class='{class}' transform='translate({left} 63)'>{sample}<text x='35' y='4'>{title}</text></g>\n"
+  x += title_left + letter_width * title.size + space_after_key
+  "<g class='{class}' transform='translate({left} 63)'>{sample}<text x='{title_left}' y='4'>{title}</text></g>\n"
 }

@@ -10,6 +10,24 @@ import ./rock { Grade, grams_per_tonne }
 // The rectangle that the curves fill, in pixels. Their axes are outside it.
 pub data Frame { left: Int, top: Int, right: Int, bottom: Int }
 
+// The room that a panel needs around its frame, in pixels. The tests measure the longest labels.
+pub const left_margin = 66                      // The axis of ore.
+pub const right_margin = grade_axis_width + 64  // The axis of grade, and then that of copper.
+pub const top_margin = 26                       // One row of labels.
+pub const bottom_margin = 52                    // The cutoffs, and the title of their axis.
+const grade_axis_width = 62
+
+// The break-even label needs this much more. It has a row to itself, above that of the cutoff or
+// the shortfall, so they can't meet however near the lines are.
+pub const break_even_row = 16
+
+// The axes' headings and the label of the cutoff or the shortfall share one baseline. It's high
+// enough to clear the top ticks' labels.
+fn Frame.label_row(self) -> Int { @top - 14 }
+
+// A marked grade's line goes past the frame, to just below that row.
+fn Frame.mark_top(self) -> Int { @top - 8 }
+
 // The curves and their marks are all drawn from one of these, so they share their scales.
 pub data Panel { plot: Plot, frame: Frame, notation: Notation }
 
@@ -89,12 +107,12 @@ fn Panel.vertical_axis(self, series: Series) -> Html {
   (x, outward, heading, labels) = match series {
     :ore => (@frame.left, -1, "Ore, {unit.symbol}", axis.labels(unit.tonnes))
     :grade => (@frame.right, 1, "Grade, %", axis.labels())
-    :copper => (@frame.right + 62, 1, "Cu, {unit.symbol}", axis.labels(unit.tonnes))
+    :copper => (@frame.right + grade_axis_width, 1, "Cu, {unit.symbol}", axis.labels(unit.tonnes))
   }
 
   anchor = if outward < 0 { "end" } else { "start" }
   var parts: List<Html> = [
-    "<text class='{anchor}' x='{x + 6 * outward}' y='{@frame.top - 14}'>{heading}</text>",
+    "<text class='{anchor}' x='{x + 6 * outward}' y='{@frame.label_row()}'>{heading}</text>",
     "<line x1='{x}' x2='{x}' y1='{@frame.top}' y2='{@frame.bottom}'/>\n",
   ]
   for tick, label in labels {
@@ -126,8 +144,8 @@ pub fn Panel.mark_cutoff(self, cutoff: Grade, split: Split) -> Html {
   anchor = @anchor_at(cutoff)
   percent = @notation.plain(cutoff)
   var parts: List<Html> = [
-    "<g class='cutoff'><line x1='{x}' x2='{x}' y1='{@frame.top - 8}' y2='{@frame.bottom}'/>",
-    "<text class='{anchor}' x='{x}' y='{@frame.top - 14}'>Cutoff {percent}%</text></g>\n",
+    "<g class='cutoff'><line x1='{x}' x2='{x}' y1='{@frame.mark_top()}' y2='{@frame.bottom}'/>",
+    "<text class='{anchor}' x='{x}' y='{@frame.label_row()}'>Cutoff {percent}%</text></g>\n",
   ]
   for series in Series.all {
     value = series.value(split) else panic("a cutoff that fills the mill leaves some ore")
@@ -138,16 +156,12 @@ pub fn Panel.mark_cutoff(self, cutoff: Grade, split: Split) -> Html {
   Html.join(parts)
 }
 
-// The room that the break-even label needs above a frame, in pixels. It has a row to itself, above
-// that of the cutoff or the shortfall, so they can't meet however near the lines are.
-pub const break_even_row = 16
-
 pub fn Panel.mark_break_even(self, grade: Grade) -> Html {
   x = pixels(@x(grade.units))
   anchor = @anchor_at(grade)
-  y = @frame.top - 14 - break_even_row
+  y = @frame.label_row() - break_even_row
   """
-    <g class="break-even"><line x1="{x}" x2="{x}" y1="{@frame.top - 8}" y2="{@frame.bottom}"/>
+    <g class="break-even"><line x1="{x}" x2="{x}" y1="{@frame.mark_top()}" y2="{@frame.bottom}"/>
     <text class="{anchor}" x="{x}" y="{y}">Break-even {@notation.plain(grade)}%</text></g>
 
     """
@@ -172,7 +186,7 @@ pub fn Panel.mark_shortfall(self, demand: Demand, shortfall: Int) -> Html {
   middle = (left + right) / 2
   """
     <g class="short"><rect x="{left}" y="{pixels(top)}" width="{right - left}" height="{pixels(bottom - top)}"/>
-    <text class="middle" x="{middle}" y="{@frame.top - 14}">Shortfall {@notation.in_thousands(shortfall)} t</text></g>
+    <text class="middle" x="{middle}" y="{@frame.label_row()}">Shortfall {@notation.in_thousands(shortfall)} t</text></g>
 
     """
 }
