@@ -5,17 +5,20 @@ import ./rock { Grams, Measure }
 // The greatest value that an axis has to show.
 pub type Extent = Grams
 pub type Intervals = Int where 1 <= it <= 8
-type Step = Int where 1 <= it <= rock.max_grams
 
-pub data Axis { step: Step, intervals: Intervals }
+// How far apart the ticks are.
+type Spacing = Int where 1 <= it <= rock.max_grams
 
-pub fn Axis.top(self) -> Int { @step * @intervals }
+pub data Axis { spacing: Spacing, intervals: Intervals }
+
+pub fn Axis.top(self) -> Int { @spacing * @intervals }
 
 // How far along the axis a value is, from 0 to 1.
 pub fn Axis.fraction(self, value: Int) -> F64 { F64(value) / F64(@top()) }
 
-// Returns the least step of the form 1, 2, 2.5 or 5 times a power of ten that's at least `least`.
-fn round_step(least: Extent) -> Step {
+// Returns the least spacing of the form 1, 2, 2.5 or 5 times a power of ten that's at least
+// `least`.
+fn round_spacing(least: Extent) -> Spacing {
   claim result >= least
 
   var scale = 1
@@ -35,18 +38,18 @@ fn round_step(least: Extent) -> Step {
 
 // An extent of 0 has no scale of its own, so its axis reaches to 1.
 fn divided(extent: Extent, intervals: Intervals) -> Axis {
-  claim result.intervals == intervals and result.step * intervals >= extent
+  claim result.intervals == intervals and result.spacing * intervals >= extent
 
   reach = if extent == 0 { 1_000_000 } else { extent }
-  Axis { step: round_step(reach.ceil_div(intervals)), intervals }
+  Axis { spacing: round_spacing(reach.ceil_div(intervals)), intervals }
 }
 
 // Returns an axis that stands alone, and ends at the first tick that covers `extent`.
 pub fn single(extent: Extent) -> Axis {
-  claim result.step * result.intervals >= extent
+  claim result.spacing * result.intervals >= extent
 
   axis = divided(extent, 8)
-  if extent == 0 { axis } else { Axis { ..axis, intervals: extent.ceil_div(axis.step) } }
+  if extent == 0 { axis } else { Axis { ..axis, intervals: extent.ceil_div(axis.spacing) } }
 }
 
 // Returns an axis for each extent. They have the same number of ticks, and so can share grid lines.
@@ -54,7 +57,7 @@ pub fn single(extent: Extent) -> Axis {
 pub fn aligned(extents: [Extent]) -> List<Axis> {
   claim result.size == extents.size
   claim every axis in result { axis.intervals == result[0].intervals }
-  claim every at, axis in result { axis.step * axis.intervals >= extents[at] }
+  claim every at, axis in result { axis.spacing * axis.intervals >= extents[at] }
 
   var best: Intervals = 4
   for intervals in 5..=8 {
@@ -79,11 +82,11 @@ fn least_fill(extents: [Extent], intervals: Intervals) -> F64 {
 const measure_places = 6
 
 // Labels the ticks from 0 up, in multiples of `unit`, which is a power of ten. They all get as many
-// places as the step needs.
+// places as the spacing needs.
 pub fn Axis.labels(self, unit: Int = 1) -> List<Text> {
-  places = rock.plain(Measure.units(@step / unit)).cut('.').1?.size else 0
+  places = rock.plain(Measure.units(@spacing / unit)).cut('.').1?.size else 0
   List.filled_by(@intervals + 1, tick => {
-    digits = Measure.units(@step / unit * tick).text()
+    digits = Measure.units(@spacing / unit * tick).text()
     digits[..digits.size - (measure_places - places)].trim_suffix(".")
   })
 }

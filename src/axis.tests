@@ -1,4 +1,4 @@
-expect [0, 11, 21, 26, 50, 51, 2_400_000].map(least => round_step(least))[..]
+expect [0, 11, 21, 26, 50, 51, 2_400_000].map(least => round_spacing(least))[..]
   == [10, 20, 25, 50, 50, 100, 2_500_000]
 
 expect single(1_450_000).labels().join(" ") == "0.0 0.2 0.4 0.6 0.8 1.0 1.2 1.4 1.6"
@@ -25,7 +25,7 @@ test "a label reads back as its tick's exact value" (extent: Extent) {
   axis = aligned([extent])[0]
   unit = axis.mass_unit().tonnes
   for tick, label in axis.labels(unit) {
-    expect Measure.read(label).map(value => value.units * unit) == tick * axis.step
+    expect Measure.read(label).map(value => value.units * unit) == tick * axis.spacing
   }
 }
 

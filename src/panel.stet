@@ -83,14 +83,14 @@ fn Panel.grid(self) -> Html {
   Frame { left, top, right, bottom } = @frame
   var parts = List<Html>()
   for tick, label in @plot.cutoff_axis.labels() {
-    x = pixels(@x(tick * @plot.cutoff_axis.step))
+    x = pixels(@x(tick * @plot.cutoff_axis.spacing))
     parts.push("<line class='grid' x1='{x}' x2='{x}' y1='{top}' y2='{bottom}'/>")
     shown = @notation.localize(label)
     parts.push("<text class='middle' x='{x}' y='{bottom + 19}'>{shown}</text>\n")
   }
 
   for tick in 0..=@plot.ore_axis.intervals {
-    y = pixels(@y(@plot.ore_axis, tick * @plot.ore_axis.step))
+    y = pixels(@y(@plot.ore_axis, tick * @plot.ore_axis.spacing))
     class = if tick == 0 { "base" } else { "grid" }
     parts.push("<line class='{class}' x1='{left}' x2='{right}' y1='{y}' y2='{y}'/>\n")
   }
@@ -116,7 +116,7 @@ fn Panel.vertical_axis(self, series: Series) -> Html {
     "<line x1='{x}' x2='{x}' y1='{@frame.top}' y2='{@frame.bottom}'/>\n",
   ]
   for tick, label in labels {
-    y = pixels(@y(axis, tick * axis.step))
+    y = pixels(@y(axis, tick * axis.spacing))
     parts.push("<line class='tick' x1='{x}' x2='{x + 5 * outward}' y1='{y}' y2='{y}'/>")
     shown = @notation.localize(label)
     parts.push("<text class='{anchor}' x='{x + 9 * outward}' y='{y}' dy='4'>{shown}</text>\n")

@@ -4,7 +4,7 @@ import ./samples { Sample, block, blocks_of }
 
 fn panel_of(curve: Curve) -> Panel {
   Panel {
-    plot: Plot(curve, Axis { step: 200_000, intervals: 5 }, [], 0),
+    plot: Plot(curve, Axis { spacing: 200_000, intervals: 5 }, [], 0),
     frame: Frame { left: 100, top: 0, right: 600, bottom: 400 },
     notation: Notation { separator: ',', has_byte_order_mark: false },
   }

@@ -1,4 +1,4 @@
-// What a chart shows, in tonnes and grades: its points and its axes. chart.stet draws it.
+// What a chart shows, in tonnes and grades: its points and its axes. panel.stet draws it.
 import ./axis { Axis, Extent }
 import ./curve { Curve, Split }
 import ./rock { Grade, Grams, Measure, grams_per_tonne }
@@ -100,7 +100,7 @@ spec fn is_on_axes(split: Split, plot: Plot) -> Bool {
   is_within(split, top(plot.ore_axis), top(plot.grade_axis), top(plot.copper_axis))
 }
 
-pub spec fn top(axis: Axis) -> Int { axis.step * axis.intervals }
+pub spec fn top(axis: Axis) -> Int { axis.spacing * axis.intervals }
 
 pub spec fn reaches(cutoff_axis: Axis, grade: Grade?) -> Bool {
   if grade is some(mark) { mark.units <= top(cutoff_axis) } else { true }
