@@ -1,7 +1,5 @@
-import ./model { Pit }
-import ./samples { Level, block, grade_of }
-
-const header = "volume,density,grade,phase\n"
+import ./samples { Level, Pit, block, grade_of }
+import ./tables { header }
 
 // Returns the line and the reason for which a table is refused.
 fn refusal(text: Str) -> Text {
@@ -220,7 +218,7 @@ test "a damaged table is refused, or read without a panic" (position: u16, new_b
 }
 
 // A generated row, whose volume and density are in thousandths.
-data Row { volume: u16, density: u8, level: Level, phase: Pit, before: Filler }
+data TableRow { volume: u16, density: u8, level: Level, phase: Pit, before: Filler }
 
 // What comes before a row. A long note puts the row itself on two lines.
 type Filler = nothing | blank_line | empty_cells | long_note
@@ -244,7 +242,7 @@ fn Style.number(self, thousandths: Int) -> Text {
   "{thousandths / 1000}{@dialect.mark}{(thousandths % 1000).zero_pad(3)}"
 }
 
-fn Style.cells(self, row: Row) -> List<Text> {
+fn Style.cells(self, row: TableRow) -> List<Text> {
   note: Text = if row.before == :long_note { "\"1,1,1,A\n1;1;1;A\"" } else { "" }
   [@number(row.volume), @number(row.density), @number(row.level * 125), row.phase.name, note]
 }
@@ -257,7 +255,7 @@ fn Style.empty_row(self, filler: Filler) -> Text {
   }
 }
 
-fn Style.table(self, rows: [Row]) -> Text {
+fn Style.table(self, rows: [TableRow]) -> Text {
   var text = @top.map(filler => @empty_row(filler)).join("")
   text.add(@line(["volume", "density", "grade", "phase", "note"]))
   for row in rows {
@@ -268,7 +266,11 @@ fn Style.table(self, rows: [Row]) -> Text {
   text
 }
 
-test "every row becomes one block of its own phase" (first: Row, others: List<Row>, style: Style) {
+test "every row becomes one block of its own phase" (
+  first: TableRow,
+  others: List<TableRow>,
+  style: Style,
+) {
   rows = [first] + others
   var expected = List<Phase>()
   for pit in Pit.all {
@@ -281,7 +283,11 @@ test "every row becomes one block of its own phase" (first: Row, others: List<Ro
   expect parse(style.table(rows)) == expected
 }
 
-test "a bad row anywhere is refused with its line" (above: List<Row>, row: Row, style: Style) {
+test "a bad row anywhere is refused with its line" (
+  above: List<TableRow>,
+  row: TableRow,
+  style: Style,
+) {
   start = style.table(above)
   var cells = style.cells(row)
   match each("blank", "negative", "missing", "extra") {
@@ -316,13 +322,13 @@ fn Style.line_with(self, take cells: List<Text>, strays: [Stray]) -> Text {
 // Each line after the headings is a block, as a person reads the table.
 test "stray quotes never lose a block in silence" (
   in_header: Stray?,
-  rows: List<(Row, [Stray?; 3])>,
+  rows: List<(TableRow, [Stray?; 3])>,
   style: Style,
 ) {
   headings: List<Text> = ["volume", "density", "grade", "phase", "note"]
   var lines: List<Text> = [style.line_with(headings, [in_header].filter_map(stray => stray))]
   for (row, strays) in rows {
-    cells = style.cells(Row { ..row, before: :nothing })
+    cells = style.cells(TableRow { ..row, before: :nothing })
     lines.push(style.line_with(cells, strays.filter_map(stray => stray)))
   }
 
@@ -352,13 +358,14 @@ test "two rows with ditto marks in any of their cells are refused" {
 }
 
 test "two ditto marks in any column are refused where the first is" (
-  above: List<Row>,
-  marked: [Row; 2],
+  above: List<TableRow>,
+  marked: [TableRow; 2],
   between: Filler,
   style: Style,
 ) {
   ditto = Stray { column: each(0..5), place: :alone }
-  lines = marked.map(row => style.line_with(style.cells(Row { ..row, before: :nothing }), [ditto]))
+  lines =
+    marked.map(row => style.line_with(style.cells(TableRow { ..row, before: :nothing }), [ditto]))
   start = style.table(above)
   reason = refusal(start + lines.join(style.empty_row(between)))
   expect reason.starts_with("{start.count("\n") + 1}: ") and reason.contains("stray quote")

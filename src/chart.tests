@@ -1,6 +1,6 @@
-import ./block_table
 import ./lettering
 import ./rock { Measure, Step }
+import ./tables { header }
 
 fn chart_of(
   rows: Str,
@@ -9,10 +9,9 @@ fn chart_of(
   break_even: Grade? = none,
   step: Step? = none,
 ) -> Text {
-  text = "volume,density,grade,phase\n{rows}"
-  deposit = Deposit.parse(text)
+  (deposit, notation) = tables.load(header + rows)
   demands = List.filled(deposit.phases.size, demand)
-  draw(deposit, demands, Policy { break_even, step }, up_to, block_table.notation_of(text))
+  draw(deposit, demands, Policy { break_even, step }, up_to, notation)
 }
 
 test "there's a card for each phase, and one for them all" {
@@ -69,7 +68,7 @@ test "a step leaves a short phase's card as it is" {
 expect not chart_of("1,2,1,A\n0,1,0,B").lower_ascii().contains("break-even")
 
 test "the axis reaches a mark that's beyond where it would end" {
-  phases = Deposit.parse("volume,density,grade,phase\n1000,2,0.4,A\n1,2,9,A").phases
+  phases = Deposit.parse("{header}1000,2,0.4,A\n1,2,9,A").phases
   feeds = feeds_of(phases, [2], Policy {})
   expect shared_axis(phases, feeds, none, each(none, 0.5)).top() >= 9_000_000
 }

@@ -6,10 +6,11 @@ import server/scenarios {
 }
 import ./block_table { Phase }
 import ./lettering
-import ./model { BreakEven, CutoffStep, Mine, Share }
+import ./model
 import ./picture
 import ./reading
-import ./samples { block }
+import ./samples { BreakEven, CutoffStep, Mine, Share, block }
+import ./tables { table_of }
 
 const blocks = """
   volume,density,grade,phase
@@ -499,7 +500,7 @@ fn check_sheets(command: Str, phases: [Phase], has_mark: Bool, cells: fn(Str) ->
   with_tool(() => {
     var name_columns = Set<List<Text>>()
     for separator in [",", ";", "\t", "|"] {
-      table = "{mark}{model.table_of(phases, separator)}"
+      table = "{mark}{table_of(phases, separator)}"
       output = run_command(command, input: table).stdout
       expect output.starts_with("{mark}phase") and not output.has('\r')
 
@@ -775,7 +776,7 @@ fn options_for(
 ) -> Text {
   var options = break_even.map(drawn => "--break-even {drawn.grade()}") else ""
   if step is some(drawn) { options.add(" --cutoff-step {drawn.size()}") }
-  for at, demand in model.demands_of(phases, shares) {
+  for at, demand in samples.demands_of(phases, shares) {
     options.add(" --mill-for '{phases[at].name}={demand}'")
   }
 
@@ -789,7 +790,7 @@ test "the plan and the chart give each phase the same cutoff, tonnes and shortfa
   step: CutoffStep?,
 ) with scenarios {
   phases = mine.phases()
-  input = model.table_of(phases)
+  input = table_of(phases)
   options = options_for(phases, shares, break_even, step)
   with_tool(() => {
     rows = csv.rows(run_command("plan - {options}", input: input).stdout, ',')
@@ -845,10 +846,10 @@ test "every number on a chart has its plan's decimal mark, and nothing else chan
   phases = mine.phases().map(phase => Phase { ..phase, name: "{phase.name} 1.5 2,500" })
   options = options_for(phases, shares, break_even, step)
   with_tool(() => {
-    with_points = run_command("chart - {options}", input: model.table_of(phases)).stdout
+    with_points = run_command("chart - {options}", input: table_of(phases)).stdout
     expect with_points.starts_with("<svg ")
     for separator in [";", "\t", "|"] {
-      input = model.table_of(phases, separator)
+      input = table_of(phases, separator)
       has_commas = run_command("plan - {options}", input: input).stdout.starts_with("phase;")
       expect has_commas == (separator == ";")
       expect run_command("chart - {options}", input: input).stdout

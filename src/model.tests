@@ -2,8 +2,7 @@
 // It mustn't call the code that it checks.
 import ./block_table { Phase }
 import ./mill { Demand }
-import ./rock { Block, Grade, Measure, Step }
-import ./samples { Level }
+import ./rock { Block }
 
 // Ore and waste are in tonnes, copper is in grams, and grades are in millionths of a percent.
 pub data Figures { ore: Int, waste: Int, average_grade: Int?, copper: Int }
@@ -36,78 +35,10 @@ pub fn all_phases(phases: [Phase]) -> Phase {
   Phase { name: "All phases", blocks: phases.flat_map(phase => phase.blocks) }
 }
 
-// A generated mine. Its grades are few, so that ties are common, and none but 0 is a round number.
-pub data Mine { first: Row, others: List<Row>, bulk: Bulk }
-pub data Row { phase: Pit, weight: u16, level: Level }
-pub type Pit = east | north | west
-
-// Between them, these need every unit on a chart's axes.
-pub table Bulk | grams: Int {
-  pebbles      | 1_001
-  boulders     | 1_000_001
-  mountains    | 10_000_000_001
-}
-
-// Returns the phases that have blocks, in the order of their names.
-pub fn Mine.phases(self) -> List<Phase> {
-  var phases = List<Phase>()
-  for pit in Pit.all {
-    var blocks = List<Block>()
-    if @first.phase == pit { blocks.push(@block(@first)) }
-    for row in @others {
-      if row.phase == pit { blocks.push(@block(row)) }
-    }
-
-    if not blocks.is_empty() { phases.push(Phase { name: pit.name, blocks }) }
-  }
-
-  phases
-}
-
-fn Mine.block(self, row: Row) -> Block {
-  Block { grams: Int(row.weight) * @bulk.grams, grade: Measure.units(row.level * 123_457) }
-}
-
-// A generated break-even grade: one that blocks have, or a millionth of a percent to either side.
-pub data BreakEven { level: Level, offset: Offset }
-pub type Offset = Int where -1 <= it <= 1
-
-pub fn BreakEven.grade(self) -> Grade { Measure.units(max(@level * 123_457 + @offset, 0)) }
-
-// A generated step of up to 1.25%. Its multiples fall on, beside or between the blocks' grades.
-pub data CutoffStep { halves: Halves, offset: Offset }
-pub type Halves = Int where 0 <= it <= 20
-
-pub fn CutoffStep.size(self) -> Step { Measure.units(max(@halves * 123_457 / 2 + @offset, 1)) }
-
-// A phase's demand, as a percentage of its rock.
-pub type Share = Int where 1 <= it <= 150
-
-pub fn demands_of(phases: [Phase], shares: [Share; 3]) -> List<Demand> {
-  var demands = List<Demand>()
-  for at, phase in phases {
-    demands.push(max(figures_at(phase.blocks, 0).ore * shares[at] / 100, 1))
-  }
-
-  demands
-}
-
-fn decimal(millionths: Int, separator: Str) -> Text {
+// Writes a number as a table with this separator has it.
+pub fn decimal(millionths: Int, separator: Str) -> Text {
   digits = "{millionths / 1_000_000}.{(millionths % 1_000_000).zero_pad(6)}"
   digits.without_trailing_zeros().replace(".", if separator == ";" { "," } else { "." })
-}
-
-pub fn table_of(phases: [Phase], separator: Str = ",") -> Text {
-  var text = "volume,density,grade,phase\n".replace(",", separator)
-  for phase in phases {
-    name = "\"{phase.name.replace("\"", "\"\"")}\""
-    for block in phase.blocks {
-      cells = [decimal(block.grams, separator), "1", decimal(block.grade.units, separator), name]
-      text.add("{cells.join(separator)}\n")
-    }
-  }
-
-  text
 }
 
 // The cells of the sweep of a table that has this separator.

@@ -1,13 +1,13 @@
 // Checks what a person would read off the finished SVG against the model.
 import ./block_table { Phase }
 import ./chart
-import ./deposit { Deposit }
 import ./lettering
 import ./mill { Demand, Policy }
-import ./model { BreakEven, CutoffStep, Figures, Mine, Share }
+import ./model { Figures }
 import ./reading { Card, Chart, Scale }
 import ./rock { Block, Grade, Measure, Step }
-import ./samples { block }
+import ./samples { BreakEven, CutoffStep, Mine, Share, block, demands_of }
+import ./tables { table_of }
 
 table Quantity | heading: Str | title: Str {
   ore          | "Ore"        | "Ore tonnage"
@@ -230,16 +230,15 @@ fn draw_and_check(
   break_even: Grade? = none,
   step: Step? = none,
 ) -> Chart {
-  text = model.table_of(phases)
-  notation = block_table.notation_of(text)
-  svg = chart.draw(Deposit.parse(text), demands, Policy { break_even, step }, up_to, notation)
+  (deposit, notation) = tables.load(table_of(phases))
+  svg = chart.draw(deposit, demands, Policy { break_even, step }, up_to, notation)
   check_chart(svg, phases, demands, up_to, break_even, step)
   reading.read_chart(svg)
 }
 
 test "any mine's chart reads true" (mine: Mine, shares: [Share; 3], up_to: Grade?) {
   phases = mine.phases()
-  _ = draw_and_check(phases, model.demands_of(phases, shares), up_to)
+  _ = draw_and_check(phases, demands_of(phases, shares), up_to)
 }
 
 test "any mine's chart reads true with a break-even grade" (
@@ -249,7 +248,7 @@ test "any mine's chart reads true with a break-even grade" (
   break_even: BreakEven,
 ) {
   phases = mine.phases()
-  _ = draw_and_check(phases, model.demands_of(phases, shares), up_to, break_even.grade())
+  _ = draw_and_check(phases, demands_of(phases, shares), up_to, break_even.grade())
 }
 
 test "any mine's chart reads true in working steps" (
@@ -260,7 +259,7 @@ test "any mine's chart reads true in working steps" (
   step: CutoffStep,
 ) {
   phases = mine.phases()
-  demands = model.demands_of(phases, shares)
+  demands = demands_of(phases, shares)
   _ = draw_and_check(phases, demands, up_to, break_even?.grade(), step.size())
 }
 

@@ -1,7 +1,8 @@
 import ./block_table { Phase }
-import ./model { BreakEven, CutoffStep, Mine, Share }
+import ./model
 import ./rock { Step, max_tonnes }
-import ./samples { block }
+import ./samples { BreakEven, CutoffStep, Mine, Share, block, demands_of }
+import ./tables { table_of }
 
 fn planned(
   phases: [Phase],
@@ -9,22 +10,15 @@ fn planned(
   break_even: Grade? = none,
   step: Step? = none,
 ) -> List<Text> {
-  text = model.table_of(phases)
+  (deposit, notation) = tables.load(table_of(phases))
   var output = List<u8>()
-  notation = block_table.notation_of(text)
-  write(
-    Deposit.parse(text),
-    demands,
-    Policy { break_even, step },
-    notation,
-    bytes => output.extend(bytes),
-  )
+  write(deposit, demands, Policy { break_even, step }, notation, bytes => output.extend(bytes))
   output.utf8_lossy().lines().map(line => "{line}")
 }
 
 test "the whole plan matches the model" (mine: Mine, shares: [Share; 3], drawn: BreakEven?) {
   phases = mine.phases()
-  demands = model.demands_of(phases, shares)
+  demands = demands_of(phases, shares)
   break_even = drawn?.grade()
   expected = model.plan_of(phases, demands, break_even?.units, none).map(row => row.join(","))
   expect planned(phases, demands, break_even) == expected
@@ -37,7 +31,7 @@ test "the whole plan matches the model in working steps" (
   step: CutoffStep,
 ) {
   phases = mine.phases()
-  demands = model.demands_of(phases, shares)
+  demands = demands_of(phases, shares)
   break_even = drawn?.grade()
   expected = model.plan_of(phases, demands, break_even?.units, step.size().units)
   expect planned(phases, demands, break_even, step.size()) == expected.map(row => row.join(","))

@@ -1,5 +1,8 @@
-// Blocks for the tests to share.
-import ./rock { Block, Grade, Measure }
+// The inputs that tests share: blocks, and generated mines and options.
+import ./block_table { Phase }
+import ./mill { Demand }
+import ./model
+import ./rock { Block, Grade, Measure, Step }
 
 pub fn block(tonnes: Measure, grade: Grade) -> Block { Block { grams: tonnes.units, grade } }
 
@@ -14,4 +17,60 @@ pub fn blocks_of(samples: [Sample]) -> List<Block> {
     grams: Int(sample.kilograms) * 1000,
     grade: grade_of(sample.level),
   })
+}
+
+// A generated mine. Its grades are few, so that ties are common, and none but 0 is a round number.
+pub data Mine { first: MineBlock, others: List<MineBlock>, bulk: Bulk }
+pub data MineBlock { phase: Pit, weight: u16, level: Level }
+pub type Pit = east | north | west
+
+// Between them, these need every unit on a chart's axes.
+pub table Bulk | grams: Int {
+  pebbles      | 1_001
+  boulders     | 1_000_001
+  mountains    | 10_000_000_001
+}
+
+// Returns the phases that have blocks, in the order of their names.
+pub fn Mine.phases(self) -> List<Phase> {
+  var phases = List<Phase>()
+  for pit in Pit.all {
+    var blocks = List<Block>()
+    if @first.phase == pit { blocks.push(@block(@first)) }
+    for drawn in @others {
+      if drawn.phase == pit { blocks.push(@block(drawn)) }
+    }
+
+    if not blocks.is_empty() { phases.push(Phase { name: pit.name, blocks }) }
+  }
+
+  phases
+}
+
+fn Mine.block(self, drawn: MineBlock) -> Block {
+  Block { grams: Int(drawn.weight) * @bulk.grams, grade: Measure.units(drawn.level * 123_457) }
+}
+
+// A generated break-even grade: one that blocks have, or a millionth of a percent to either side.
+pub data BreakEven { level: Level, offset: Offset }
+pub type Offset = Int where -1 <= it <= 1
+
+pub fn BreakEven.grade(self) -> Grade { Measure.units(max(@level * 123_457 + @offset, 0)) }
+
+// A generated step of up to 1.25%. Its multiples fall on, beside or between the blocks' grades.
+pub data CutoffStep { halves: Halves, offset: Offset }
+pub type Halves = Int where 0 <= it <= 20
+
+pub fn CutoffStep.size(self) -> Step { Measure.units(max(@halves * 123_457 / 2 + @offset, 1)) }
+
+// A phase's demand, as a percentage of its rock.
+pub type Share = Int where 1 <= it <= 150
+
+pub fn demands_of(phases: [Phase], shares: [Share; 3]) -> List<Demand> {
+  var demands = List<Demand>()
+  for at, phase in phases {
+    demands.push(max(model.figures_at(phase.blocks, 0).ore * shares[at] / 100, 1))
+  }
+
+  demands
 }
