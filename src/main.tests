@@ -738,7 +738,7 @@ test "a price marks the break-even grade on every card, and leaves a phase short
     svg = read_file("chart.svg") else panic("the chart wasn't saved")
     expect svg.count(">Break-even 0.193293%<") == 3
     expect svg.count(">Cutoff 0.6%<") == 1 and svg.count(">Shortfall 500 t<") == 1
-    picture.check_chart(svg, phases, [1500, 1500], none, 0.193293)
+    picture.check_chart(svg, phases, [1500, 1500], none, Policy { break_even: 0.193293 })
   })
 }
 
@@ -752,7 +752,8 @@ test "the chart is marked with the working cutoffs" with scenarios {
       ">The mill needs 1,500 t, and is filled at a working cutoff of 0.45% Cu, which gives<"
     )
     expect svg.contains(">2,500 t of ore at 0.765% Cu (19.13 t of copper) and 1,500 t of waste<")
-    picture.check_chart(svg, block_table.parse(fine_grades), [1500, 1500], none, none, 0.05)
+    phases = block_table.parse(fine_grades)
+    picture.check_chart(svg, phases, [1500, 1500], none, Policy { step: 0.05 })
   })
 }
 

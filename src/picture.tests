@@ -5,7 +5,7 @@ import ./lettering
 import ./mill { Demand, Policy }
 import ./model { Figures }
 import ./reading { Card, Chart, Scale }
-import ./rock { Block, Grade, Measure, Step }
+import ./rock { Block, Grade, Measure }
 import ./samples { BreakEven, CutoffStep, Mine, Share, block, demands_of }
 import ./tables { table_of }
 
@@ -182,9 +182,9 @@ pub fn check_chart(
   phases: [Phase],
   demands: [Demand],
   up_to: Grade?,
-  break_even: Grade? = none,
-  step: Step? = none,
+  policy: Policy = Policy {},
 ) {
+  Policy { break_even, step } = policy
   Chart { legend, cards } = reading.read_chart(svg)
   var parts = copy phases
   if phases.size > 1 { parts.insert(0, model.all_phases(phases)) }
@@ -227,40 +227,42 @@ fn draw_and_check(
   phases: [Phase],
   demands: [Demand],
   up_to: Grade? = none,
-  break_even: Grade? = none,
-  step: Step? = none,
+  policy: Policy = Policy {},
 ) -> Chart {
   (deposit, notation) = tables.load(table_of(phases))
-  svg = chart.draw(deposit, demands, Policy { break_even, step }, up_to, notation)
-  check_chart(svg, phases, demands, up_to, break_even, step)
+  svg = chart.draw(deposit, demands, policy, up_to, notation)
+  check_chart(svg, phases, demands, up_to, policy)
   reading.read_chart(svg)
 }
 
-test "any mine's chart reads true" (mine: Mine, shares: [Share; 3], up_to: Grade?) {
+fn check_mine(mine: Mine, shares: [Share; 3], up_to: Grade?, policy: Policy) {
   phases = mine.phases()
-  _ = draw_and_check(phases, demands_of(phases, shares), up_to)
+  _ = draw_and_check(phases, demands_of(phases, shares), up_to, policy)
 }
 
-test "any mine's chart reads true with a break-even grade" (
+// Stet limits the work that each test does, and charts are slow to read. So these three stay apart:
+// as one test, they'd try a third as many charts.
+test "any mine's chart reads true" (mine: Mine, shares: [Share; 3], up_to: Grade?) {
+  check_mine(mine, shares, up_to, Policy {})
+}
+
+test "any break-even grade reads true" (
   mine: Mine,
   shares: [Share; 3],
   up_to: Grade?,
   break_even: BreakEven,
 ) {
-  phases = mine.phases()
-  _ = draw_and_check(phases, demands_of(phases, shares), up_to, break_even.grade())
+  check_mine(mine, shares, up_to, Policy { break_even: break_even.grade() })
 }
 
-test "any mine's chart reads true in working steps" (
+test "any working cutoff reads true" (
   mine: Mine,
   shares: [Share; 3],
   up_to: Grade?,
   break_even: BreakEven?,
   step: CutoffStep,
 ) {
-  phases = mine.phases()
-  demands = demands_of(phases, shares)
-  _ = draw_and_check(phases, demands, up_to, break_even?.grade(), step.size())
+  check_mine(mine, shares, up_to, Policy { break_even: break_even?.grade(), step: step.size() })
 }
 
 test "a working cutoff reads true at 0, between blocks, above break-even and on it" {
@@ -268,13 +270,8 @@ test "a working cutoff reads true at 0, between blocks, above break-even and on 
     Phase { name: "A", blocks: [block(1000, 0.197), block(1000, 0.195), block(1000, 0.17)] },
     Phase { name: "B", blocks: [block(1000, 0.197), block(1000, 0.1)] },
   ]
-  _ = draw_and_check(
-    phases,
-    [1000, 1000],
-    each(none, 0),
-    each(none, 0.193293),
-    each(0.002, 0.05, 100),
-  )
+  policy = Policy { break_even: each(none, 0.193293), step: each(0.002, 0.05, 100) }
+  _ = draw_and_check(phases, [1000, 1000], each(none, 0), policy)
 }
 
 test "the axis reaches the break-even grade, beyond --up-to and beyond all the rock" {
@@ -282,7 +279,8 @@ test "the axis reaches the break-even grade, beyond --up-to and beyond all the r
     Phase { name: "A", blocks: [block(700, 0.1), block(300, 0.412345)] },
     Phase { name: "B", blocks: [block(50, 0)] },
   ]
-  _ = draw_and_check(phases, [400, 50], each(none, 0, 0.2), each(0, 0.412345, 7.654321, 100))
+  policy = Policy { break_even: each(0, 0.412345, 7.654321, 100) }
+  _ = draw_and_check(phases, [400, 50], each(none, 0, 0.2), policy)
 }
 
 test "a card is headed with its phase's whole name" (length: u8) {

@@ -1,40 +1,27 @@
 import ./block_table { Phase }
 import ./model
-import ./rock { Step, max_tonnes }
+import ./rock { max_tonnes }
 import ./samples { BreakEven, CutoffStep, Mine, Share, block, demands_of }
 import ./tables { table_of }
 
-fn planned(
-  phases: [Phase],
-  demands: [Demand],
-  break_even: Grade? = none,
-  step: Step? = none,
-) -> List<Text> {
+fn planned(phases: [Phase], demands: [Demand], policy: Policy = Policy {}) -> List<Text> {
   (deposit, notation) = tables.load(table_of(phases))
   var output = List<u8>()
-  write(deposit, demands, Policy { break_even, step }, notation, bytes => output.extend(bytes))
+  write(deposit, demands, policy, notation, bytes => output.extend(bytes))
   output.utf8_lossy().lines().map(line => "{line}")
 }
 
-test "the whole plan matches the model" (mine: Mine, shares: [Share; 3], drawn: BreakEven?) {
-  phases = mine.phases()
-  demands = demands_of(phases, shares)
-  break_even = drawn?.grade()
-  expected = model.plan_of(phases, demands, break_even?.units, none).map(row => row.join(","))
-  expect planned(phases, demands, break_even) == expected
-}
-
-test "the whole plan matches the model in working steps" (
+test "the whole plan matches the model" (
   mine: Mine,
   shares: [Share; 3],
-  drawn: BreakEven?,
+  break_even: BreakEven,
   step: CutoffStep,
 ) {
   phases = mine.phases()
   demands = demands_of(phases, shares)
-  break_even = drawn?.grade()
-  expected = model.plan_of(phases, demands, break_even?.units, step.size().units)
-  expect planned(phases, demands, break_even, step.size()) == expected.map(row => row.join(","))
+  policy = Policy { break_even: each(none, break_even.grade()), step: each(none, step.size()) }
+  expected = model.plan_of(phases, demands, policy.break_even?.units, policy.step?.units)
+  expect planned(phases, demands, policy) == expected.map(row => row.join(","))
 }
 
 test "one phase's surplus doesn't hide another's shortfall, and the whole is rounded once" {
