@@ -1,127 +1,25 @@
 // These tests run the real main on a simulated machine.
 import csv
 import shlex
-import server/scenarios {
-  CommandResult, check_all_or_nothing, read_file, read_file_bytes, run_command, write_file,
-}
+import server/scenarios { CommandResult, check_all_or_nothing, read_file, run_command, write_file }
 import ./block_table { Phase }
-import ./lettering
 import ./model
 import ./picture
 import ./reading
-import ./samples { BreakEven, CutoffStep, Mine, Share, block }
-import ./tables { table_of }
-
-const blocks = """
-  volume,density,grade,phase
-  1000,2.5,0.5,F1
-  1000,2.5,1,F1
-  1000,2.5,0.2,F1
-  125,2.7,0.5,F2
-  """
-
-const swept = """
-  phase,cutoff_pct,ore_t,waste_t,total_t,average_grade_pct,copper_t
-  All phases,0,7837,0,7837,0.563795,44.1875
-  All phases,0.5,5337,2500,7837,0.734192,39.1875
-  All phases,1,2500,5337,7837,1,25
-  All phases,1.5,0,7837,7837,,0
-  F1,0,7500,0,7500,0.566666,42.5
-  F1,0.5,5000,2500,7500,0.75,37.5
-  F1,1,2500,5000,7500,1,25
-  F1,1.5,0,7500,7500,,0
-  F2,0,337,0,337,0.5,1.6875
-  F2,0.5,337,0,337,0.5,1.6875
-  F2,1,0,337,337,,0
-
-  """
-
-fn with_tool(scene: fn()) {
-  scenarios.run(main, autostart: false, files: [("in", blocks), ("old", "old")], scene)
+import ./samples { BreakEven, CutoffStep, Mine, Piece, Share, block }
+import ./tables {
+  fine_grades, four_blocks, header, prices, row_in, table_of, two_phases, weightless_and_barren,
 }
 
-fn refused(exit_code: u8, message: Str) -> CommandResult {
+pub fn with_tool(scene: fn()) {
+  scenarios.run(main, autostart: false, files: [("in", four_blocks), ("old", "old")], scene)
+}
+
+pub fn refused(exit_code: u8, message: Str) -> CommandResult {
   CommandResult { exit_code, stderr: "orecurve: {message}\n" }
 }
 
-test "the sweep is printed or saved" with scenarios {
-  with_tool(() => {
-    expect run_command("sweep in --step 0.5") == CommandResult { stdout: swept }
-    expect run_command("sweep - --step 0.5 -o old", input: blocks) == CommandResult {}
-    expect read_file("old") == swept
-  })
-}
-
-test "a table with semicolons gets semicolons and decimal commas" with scenarios {
-  table = "volumen;densidad;ley;fase\n1550;2,5;1,14;Cañón\n1;2,4;0,5;Cañón\n"
-  with_tool(() => {
-    rows = csv.rows(run_command("sweep -", input: table).stdout, ';')
-    expected: List<Text> = ["Cañón", "0", "3877", "0", "3877", "1,139603", "44,187"]
-    expect rows.first_where(row => row[0].starts_with("Cañón")) == expected
-  })
-}
-
-const marked_semicolons = """
-  \u{feff}phase;cutoff_pct;ore_t;waste_t;total_t;average_grade_pct;copper_t
-  All phases;0;10000;0;10000;2;200
-  All phases;2;5000;5000;10000;3;150
-  All phases;4;0;10000;10000;;0
-  Cañón;0;10000;0;10000;2;200
-  Cañón;2;5000;5000;10000;3;150
-  Cañón;4;0;10000;10000;;0
-
-  """
-
-const marked_commas = """
-  \u{feff}phase,cutoff_pct,ore_t,waste_t,total_t,average_grade_pct,copper_t
-  All phases,0,5200,0,5200,0.85,44.2
-  All phases,0.5,5200,0,5200,0.85,44.2
-  All phases,1,0,5200,5200,,0
-  Ñandú,0,5200,0,5200,0.85,44.2
-  Ñandú,0.5,5200,0,5200,0.85,44.2
-  Ñandú,1,0,5200,5200,,0
-
-  """
-
-test "a table's byte-order mark begins its sweep, printed or saved" with scenarios {
-  (table, step, stdout) = each(
-    (
-      "\u{feff}volumen;densidad;ley;fase\r\n2000;2,5;3;Cañón\r\n2000;2,5;1;Cañón\r\n",
-      "2",
-      marked_semicolons,
-    ),
-    ("\u{feff}volume\tdensity\tgrade\tphase\n2000\t2.6\t0.85\tÑandú\n", "0.5", marked_commas),
-  )
-  source = each("marked", "-")
-  with_tool(() => {
-    write_file("marked", table)
-    expect run_command("sweep {source} --step {step}", input: table) == CommandResult { stdout }
-    expect run_command("sweep {source} --step {step} -o old", input: table) == CommandResult {}
-    expect read_file_bytes("old") == copy stdout.bytes
-  })
-}
-
-test "the chart is printed or saved" with scenarios {
-  with_tool(() => {
-    svg = run_command("chart in --mill 5000").stdout
-    expect svg.starts_with("<svg ") and svg.ends_with("</svg>\n")
-    expect run_command("chart in --mill 5000 -o old") == CommandResult {}
-    expect read_file("old") == svg
-  })
-}
-
-const two_phases = """
-  volume,density,grade,phase
-  400,2.5,1.2,Fase 1
-  400,2.5,0.6,Fase 1
-  400,2.5,0.3,Fase 1
-  400,2.5,0,Fase 1
-  200,2.5,0.8,Fase 2
-  200,2.5,0.2,Fase 2
-  800,2.5,0.05,Fase 2
-  """
-
-fn plan_with(rows: Str) -> CommandResult {
+pub fn plan_with(rows: Str) -> CommandResult {
   CommandResult {
     stdout: """
       phase,demand_t,break_even_pct,cutoff_pct,ore_t,waste_t,total_t,shortfall_t,low_grade_t,average_grade_pct,copper_t,strip_ratio
@@ -129,20 +27,6 @@ fn plan_with(rows: Str) -> CommandResult {
 
       """,
   }
-}
-
-test "the plan is printed or saved, and a short phase sends every block" with scenarios {
-  command = "plan - --mill 1500 --mill-for 'Fase 1=4100'"
-  expected = plan_with("""
-    All phases,5600,,,7000,0,7000,100,,0.385714,27,0
-    Fase 1,4100,,,4000,0,4000,100,,0.525,21,0
-    Fase 2,1500,,0.05,3000,0,3000,0,,0.2,6,0
-    """)
-  with_tool(() => {
-    expect run_command(command, input: two_phases) == expected
-    expect run_command("{command} -o old", input: two_phases) == CommandResult {}
-    expect read_file("old") == expected.stdout
-  })
 }
 
 test "a block at the break-even grade is sent to the mill, and a poorer one isn't" with scenarios {
@@ -162,28 +46,6 @@ test "a block at the break-even grade is sent to the mill, and a poorer one isn'
     expect run_command("plan - --mill 1000 --break-even 0.2", input: table) == expected
   })
 }
-
-test "the parts of a tonne that the phases drop count in the whole mine's row" with scenarios {
-  table = """
-    volume,density,grade,phase
-    4,2.65,1,A
-    1,2.6,0.4,A
-    4,2.65,0.5,B
-    1,2.7,0.1,B
-    0.2,2.5,2,C
-    """
-  expected = plan_with("""
-    All phases,30,0.3,,21,6,27,10,3,0.778801,0.169,0.29
-    A,10,0.3,1,10,3,13,0,3,1,0.106,0.3
-    B,10,0.3,0.5,10,3,13,0,0,0.5,0.053,0.3
-    C,10,0.3,,0,0,0,10,0,2,0.01,
-    """)
-  with_tool(() => {
-    expect run_command("plan - --mill 10 --break-even 0.3", input: table) == expected
-  })
-}
-
-const prices = "--price 4 --recovery 88 --cost 15"
 
 test "a price, a recovery and a cost give the break-even grade" with scenarios {
   expected = plan_with("""
@@ -249,18 +111,6 @@ test "each option of the break-even grade is taken up to its limits, and no furt
     }
   })
 }
-
-const fine_grades = """
-  volume,density,grade,phase
-  400,2.5,1.2,Fase 1
-  400,2.5,0.488,Fase 1
-  200,2.5,0.45,Fase 1
-  200,2.5,0.449999,Fase 1
-  400,2.5,0.1,Fase 1
-  400,2.5,0.8,Fase 2
-  400,2.5,0.35,Fase 2
-  400,2.5,0.34,Fase 2
-  """
 
 test "a phase sends the mill its blocks at or above the working cutoff" with scenarios {
   expected = plan_with("""
@@ -400,20 +250,6 @@ test "the sweep doesn't take --cutoff-step" with scenarios {
   })
 }
 
-test "a plan has its table's semicolons and byte-order mark" with scenarios {
-  table = "\u{feff}volumen;densidad;ley;fase\r\n2000;2,5;3;Cañón\r\n2000;2,5;1;Cañón\r\n2000;2,5;0,5;Cañón\r\n"
-  stdout = """
-    \u{feff}phase;demand_t;break_even_pct;cutoff_pct;ore_t;waste_t;total_t;shortfall_t;low_grade_t;average_grade_pct;copper_t;strip_ratio
-    All phases;5000;1;;5000;10000;15000;0;5000;3;150;2
-    Cañón;5000;1;3;5000;10000;15000;0;5000;3;150;2
-
-    """
-  with_tool(() => {
-    expect run_command("plan - --mill 5000 --break-even 1", input: table)
-      == CommandResult { stdout }
-  })
-}
-
 test "the plan refuses what the chart refuses, in the same words" with scenarios {
   (arguments, exit_code) = each(
     ("in -o old", 2),
@@ -425,26 +261,12 @@ test "the plan refuses what the chart refuses, in the same words" with scenarios
     ("- --mill 1 -o old", 1),
     ("in --mill 1 -o nowhere/out", 3),
   )
-  input = "{blocks}\n1,1,1,f1"
+  input = "{four_blocks}\n1,1,1,f1"
   with_tool(() => {
     result = run_command("plan {arguments}", input: input)
     expect result.exit_code == exit_code and result.stdout == ""
     expect result == run_command("chart {arguments}", input: input)
-    expect read_file("in") == blocks and read_file("old") == "old"
-  })
-}
-
-test "each phase is measured against its own demand" with scenarios {
-  with_tool(() => {
-    svg = run_command("chart in --mill 2500 --mill-for F2=400").stdout
-    expect svg.contains(">Cutoff 1%<") and svg.contains(">Shortfall 63 t<")
-    expect run_command("chart in --mill-for F1=1")
-      == refused(2, `say how many tonnes fill the mill in "F2", with --mill or --mill-for`)
-    expect run_command("chart in --mill 1 --mill-for F3=1")
-      == refused(2, `--mill-for names "F3", which isn't a phase in the table`)
-    expect run_command("chart in --mill 1 --mill-for F2=1 --mill-for F2=2")
-      == refused(2, `--mill-for names "F2" twice`)
-    expect run_command("chart in --mill 0").exit_code == 2
+    expect read_file("in") == four_blocks and read_file("old") == "old"
   })
 }
 
@@ -455,23 +277,6 @@ test "--mill-for can name a phase that has = in its name" with scenarios {
     expect result.stderr == "" and result.stdout.contains(">Shortfall 3 t<")
   })
 }
-
-// The pieces of a generated name. Most mean something to a command line, to CSV or to XML.
-table Piece | text: Str {
-  letter    | "F"
-  digit     | "1"
-  accented  | "ñ"
-  words     | "a b"
-  equals    | "="
-  minus     | "-"
-  comma     | ","
-  point     | "."
-  semicolon | ";"
-  quote     | "\""
-  bracket   | "<"
-}
-
-fn row_in(phase: Str) -> Text { "1,2,1,\"{phase.replace("\"", "\"\"")}\"\n" }
 
 test "--mill-for can name any phase that a table can" (first: Piece, others: List<Piece>)
     with scenarios {
@@ -662,7 +467,6 @@ test "--mill-for needs the table's own case" with scenarios {
 }
 
 test "a phase can't pass for the whole mine, even if it's the only one" with scenarios {
-  header = "volume,density,grade,phase\n"
   reason = `but "All phases" is the name of the whole mine`
   with_tool(() => {
     expect run_command(
@@ -712,17 +516,6 @@ test "a note may span lines, or hold many separators on one" with scenarios {
   })
 }
 
-test "the options reach the picture" with scenarios {
-  with_tool(() => {
-    svg = run_command("chart in --mill-for F2=300 --mill 4000 --up-to 7").stdout
-    phases = [
-      Phase { name: "F1", blocks: [block(2500, 0.5), block(2500, 1), block(2500, 0.2)] },
-      Phase { name: "F2", blocks: [block(337.5, 0.5)] },
-    ]
-    picture.check_chart(svg, phases, [4000, 300], 7)
-  })
-}
-
 test "a price marks the break-even grade on every card, and leaves a phase short" with scenarios {
   phases = [
     Phase {
@@ -754,18 +547,6 @@ test "the chart is marked with the working cutoffs" with scenarios {
     expect svg.contains(">2,500 t of ore at 0.765% Cu (19.13 t of copper) and 1,500 t of waste<")
     phases = block_table.parse(fine_grades)
     picture.check_chart(svg, phases, [1500, 1500], none, Policy { step: 0.05 })
-  })
-}
-
-test "the chart of a table with semicolons has decimal commas" with scenarios {
-  table = "volumen;densidad;ley;fase\n20000;2,5;1,16085;A\n40000;2,5;1,638;B\n"
-  with_tool(() => {
-    expect run_command("chart - --mill 50000 -o chart.svg", input: table) == CommandResult {}
-    svg = read_file("chart.svg") else panic("the chart wasn't saved")
-    expect svg.contains(">50.000 t of ore at 1,161% Cu (580,425 t of copper) and 0 t of waste<")
-    expect svg.contains(">Cutoff 1,16085%<") and svg.contains(">0,25<")
-    expect svg.contains("(1.638 t of copper)")
-    expect svg.contains(">The mill needs 50.000 t, and is filled at cutoffs up to 1,638% Cu, which")
   })
 }
 
@@ -859,33 +640,9 @@ test "every number on a chart has its plan's decimal mark, and nothing else chan
   })
 }
 
-test "no text in the saved chart overlaps another or leaves its card" with scenarios {
-  table = """
-    volume,density,grade,phase
-    6000000,2.6,1.25,Fase 1
-    4000000,2.5,0.65,Fase 1
-    5000000,2.7,0.2,Fase 1
-    3000000,2.6,0.9,Fase 2
-    2000000,2.5,0.35,Fase 2
-    """
-  with_tool(() => {
-    expect run_command("chart - --mill 22000000 -o chart.svg", input: table) == CommandResult {}
-    svg = read_file("chart.svg") else panic("the chart wasn't saved")
-    expect svg.count(`class="card"`) == 3
-    expect lettering.faults(svg) == []
-  })
-}
-
-test "the sweep stops at pure copper, and a phase's name can't run as a formula" with scenarios {
-  with_tool(() => {
-    result = run_command("sweep - --step 100", input: "volume,density,grade,phase\n1,2,100,=A1")
-    expect result.stdout.lines().last() == `"'=A1","100","2","0","2","100","2"`
-  })
-}
-
 test "a run that's refused says why, and changes no file" with scenarios {
   with_tool(() => {
-    expect run_command("sweep - -o old", input: "{blocks}\n1,1,-99,F1")
+    expect run_command("sweep - -o old", input: "{four_blocks}\n1,1,-99,F1")
       == refused(1, `line 6: the grade must be from 0 to 100 percent, but is "-99"`)
     write_file("latin", [u8(0xf1)])
     expect run_command("sweep latin") == refused(1, "the table isn't UTF-8. Save it as CSV UTF-8")
@@ -894,7 +651,7 @@ test "a run that's refused says why, and changes no file" with scenarios {
       == refused(2, "--out would overwrite the table of blocks")
     expect run_command("sweep in --step 0").exit_code == 2
     expect run_command("sweep in -o nowhere/out").exit_code == 3
-    expect read_file("in") == blocks
+    expect read_file("in") == four_blocks
     expect read_file("old") == "old"
   })
 }
@@ -903,60 +660,6 @@ test "whatever fails, the saved file is the old one or the new one" with scenari
   command = each("sweep in", "plan in --mill 5000")
   with_tool(() => check_all_or_nothing("{command} -o old"))
 }
-
-test "a sweep reads a table with bars, blank rows and grades written as floats" with scenarios {
-  table = """
-    Fase|X|LEY|Densidad|Volumen
-
-    Norte|7|0.30000000000000004|2.5|400
-    ||||
-    Norte|8|3e-1|2.5|200
-    Norte|9|0.1|2.5|200
-    """
-  stdout = """
-    phase,cutoff_pct,ore_t,waste_t,total_t,average_grade_pct,copper_t
-    All phases,0,2000,0,2000,0.25,5
-    All phases,0.3,1500,500,2000,0.3,4.5
-    All phases,0.6,0,2000,2000,,0
-    Norte,0,2000,0,2000,0.25,5
-    Norte,0.3,1500,500,2000,0.3,4.5
-    Norte,0.6,0,2000,2000,,0
-
-    """
-  with_tool(() => {
-    expect run_command("sweep - --step 0.3", input: table) == CommandResult { stdout }
-  })
-}
-
-test "numbered phases are planned in order, each with its own demand" with scenarios {
-  table = """
-    volume,density,grade,phase
-    200,2.5,0.4,Fase 3
-    400,2.5,0.9,Fase 10
-    400,2.5,0.2,Fase 10
-    400,2.5,0.5,Fase 002
-    """
-  options = "--mill-for 'Fase 3=500' --mill-for 'Fase 10=1000' --mill-for 'Fase 002=1500'"
-  expected = plan_with("""
-    All phases,3000,,,2500,1000,3500,500,,0.64,16,0.4
-    Fase 002,1500,,,1000,0,1000,500,,0.5,5,0
-    Fase 3,500,,0.4,500,0,500,0,,0.4,2,0
-    Fase 10,1000,,0.9,1000,1000,2000,0,,0.9,9,1
-    """)
-  with_tool(() => {
-    expect run_command("plan - {options}", input: table) == expected
-  })
-}
-
-const weightless_and_barren = """
-  volume,density,grade,phase
-  0,2.5,9,Norte
-  400,2.5,0.5,Norte
-  400,2.5,0,Norte
-  400,2.5,0.7,Sur
-  0,2.5,5,Sur
-  400,2.5,0.2,Sur
-  """
 
 test "barren rock fills the mill if milling costs nothing" with scenarios {
   options = "--mill 1500 --mill-for Sur=1000 --price 4 --recovery 88 --cost 0"

@@ -74,3 +74,18 @@ pub fn demands_of(phases: [Phase], shares: [Share; 3]) -> List<Demand> {
 
   demands
 }
+
+// The pieces of a generated name. Most mean something to a command line, to CSV or to XML.
+pub table Piece | text: Str {
+  letter        | "F"
+  digit         | "1"
+  accented      | "ñ"
+  words         | "a b"
+  equals        | "="
+  minus         | "-"
+  comma         | ","
+  point         | "."
+  semicolon     | ";"
+  quote         | "\""
+  bracket       | "<"
+}
