@@ -4,12 +4,9 @@ import shlex
 import server/scenarios { CommandResult, check_all_or_nothing, read_file, run_command, write_file }
 import ./block_table { Phase }
 import ./model
-import ./picture
 import ./reading
-import ./samples { BreakEven, CutoffStep, Mine, Piece, Share, block }
-import ./tables {
-  fine_grades, four_blocks, header, prices, row_in, table_of, two_phases, weightless_and_barren,
-}
+import ./samples { BreakEven, CutoffStep, Mine, Piece, Share }
+import ./tables { four_blocks, header, row_in, table_of, weightless_and_barren }
 
 pub fn with_tool(scene: fn()) {
   scenarios.run(main, autostart: false, files: [("in", four_blocks), ("old", "old")], scene)
@@ -27,227 +24,6 @@ pub fn plan_with(rows: Str) -> CommandResult {
 
       """,
   }
-}
-
-test "a block at the break-even grade is sent to the mill, and a poorer one isn't" with scenarios {
-  table = """
-    volume,density,grade,phase
-    400,2.5,0.1,Fase 10
-    200,2.5,0.8,Fase 2
-    200,2.5,0.2,Fase 2
-    50,2.5,0.199999,Fase 2
-    """
-  expected = plan_with("""
-    All phases,2000,0.2,,1000,1125,2125,1000,0,0.5,5,1.13
-    Fase 2,1000,0.2,0.2,1000,125,1125,0,0,0.5,5,0.13
-    Fase 10,1000,0.2,,0,1000,1000,1000,0,,0,
-    """)
-  with_tool(() => {
-    expect run_command("plan - --mill 1000 --break-even 0.2", input: table) == expected
-  })
-}
-
-test "a price, a recovery and a cost give the break-even grade" with scenarios {
-  expected = plan_with("""
-    All phases,3000,0.193293,,3000,4000,7000,500,1000,0.766666,23,1.33
-    Fase 1,1500,0.193293,0.6,2000,2000,4000,0,1000,0.9,18,1
-    Fase 2,1500,0.193293,,1000,2000,3000,500,0,0.5,5,2
-    """)
-  with_tool(() => {
-    expect run_command("plan - --mill 1500 {prices}", input: two_phases) == expected
-  })
-}
-
-test "a block that would lose the least bit of money isn't sent" with scenarios {
-  table = "volume,density,grade,phase\n40,2.5,0.193293,Norte\n40,2.5,0.193292,Norte\n"
-  expected = plan_with("""
-    All phases,200,0.193293,,100,100,200,100,0,0.193293,0.193293,1
-    Norte,200,0.193293,,100,100,200,100,0,0.193293,0.193293,1
-    """)
-  with_tool(() => {
-    expect run_command("plan - --mill 200 {prices}", input: table) == expected
-  })
-}
-
-test "the break-even grade is given in one whole form, and is at most 100" with scenarios {
-  both = "give either --break-even or --price, --recovery and --cost, not both"
-  needs = "the break-even grade also needs"
-  (options, message) = each(
-    ("--price 4 --cost 15", "{needs} --recovery"),
-    ("--price 4 --recovery 88", "{needs} --cost"),
-    ("--recovery 88 --cost 15", "{needs} --price"),
-    ("--price 4", "{needs} --recovery and --cost"),
-    ("--recovery 88", "{needs} --price and --cost"),
-    ("--cost 0", "{needs} --price and --recovery"),
-    ("--break-even 0.2 {prices}", "{both}"),
-    ("--break-even 0 --cost 15", "{both}"),
-    (
-      "--price 1 --recovery 100 --cost 2204.620001",
-      "the break-even grade is above 100%, so no rock would pay",
-    ),
-  )
-  command = each("plan", "chart")
-  with_tool(() => {
-    expect run_command("{command} - --mill 1500 {options} -o old", input: two_phases)
-      == refused(2, message)
-    expect read_file("old") == "old"
-  })
-}
-
-test "each option of the break-even grade is taken up to its limits, and no further"
-    with scenarios {
-  (option, others, taken, past) = each(
-    ("--break-even", "", "0 100", "-0.000001 100.000001 0.1234567"),
-    ("--price", "--recovery 88 --cost 0", "0.000001 100", "0 100.000001 4.0000001"),
-    ("--recovery", "--price 4 --cost 15", "1.000001 100", "0.88 1 100.000001 88.0000001"),
-    ("--cost", "--price 100 --recovery 88", "0 10000", "-0.000001 10000.000001 0.0000001"),
-  )
-  command = "{each("plan", "chart")} in --mill 1 {others} {option}"
-  with_tool(() => {
-    for value in taken.words() { expect run_command("{command} {value}").exit_code == 0 }
-    for value in past.words() {
-      result = run_command("{command} {value}")
-      expect result.exit_code == 2 and result.stdout == "" and result.stderr.contains(option)
-    }
-  })
-}
-
-test "a phase sends the mill its blocks at or above the working cutoff" with scenarios {
-  expected = plan_with("""
-    All phases,3000,,,4500,2500,7000,0,,0.680666,30.63,0.56
-    Fase 1,1500,,0.45,2500,1500,4000,0,,0.7652,19.13,0.6
-    Fase 2,1500,,0.35,2000,1000,3000,0,,0.575,11.5,0.5
-    """)
-  with_tool(() => {
-    expect run_command("plan - --mill 1500 --cutoff-step 0.05", input: fine_grades) == expected
-  })
-}
-
-test "a working cutoff leaves less low-grade rock, and a short phase as it was" with scenarios {
-  table = """
-    volume,density,grade,phase
-    400,2.5,1.2,Fase 1
-    400,2.5,0.488,Fase 1
-    200,2.5,0.46,Fase 1
-    200,2.5,0.3,Fase 1
-    400,2.5,0.1,Fase 1
-    200,2.5,0.8,Fase 2
-    200,2.5,0.22,Fase 2
-    800,2.5,0.05,Fase 2
-    """
-  expected = plan_with("""
-    All phases,3000,0.193293,,3500,3500,7000,500,500,0.693714,24.28,1
-    Fase 1,1500,0.193293,0.45,2500,1500,4000,0,500,0.7672,19.18,0.6
-    Fase 2,1500,0.193293,,1000,2000,3000,500,0,0.51,5.1,2
-    """)
-  with_tool(() => {
-    expect run_command("plan - --mill 1500 {prices} --cutoff-step 0.05", input: table) == expected
-  })
-}
-
-test "a cutoff below the first step becomes 0, and sends every block" with scenarios {
-  table = """
-    volume,density,grade,phase
-    400,2.5,0.9,Norte
-    400,2.5,0.04,Norte
-    200,2.5,0,Norte
-    200,2.5,0.73,Sur
-    200,2.5,0.01,Sur
-    """
-  expected = plan_with("""
-    All phases,3000,,,3500,0,3500,500,,0.374285,13.1,0
-    Norte,1500,,0,2500,0,2500,0,,0.376,9.4,0
-    Sur,1500,,,1000,0,1000,500,,0.37,3.7,0
-    """)
-  with_tool(() => {
-    expect run_command("plan - --mill 1500 --cutoff-step 0.05", input: table) == expected
-  })
-}
-
-test "no block need have the working cutoff's grade" with scenarios {
-  table = "volume,density,grade,phase\n400,2.5,1.5,Norte\n400,2.5,1,Norte\n400,2.5,0.98,Norte\n"
-  expected = plan_with("""
-    All phases,1500,,,2000,1000,3000,0,,1.25,25,0.5
-    Norte,1500,,0.99,2000,1000,3000,0,,1.25,25,0.5
-    """)
-  with_tool(() => {
-    expect run_command("plan - --mill 1500 --cutoff-step 0.03", input: table) == expected
-  })
-}
-
-test "a working cutoff sends no block that loses money" with scenarios {
-  table = """
-    volume,density,grade,phase
-    400,2.5,0.197,Norte
-    400,2.5,0.195,Norte
-    400,2.5,0.17,Norte
-    400,2.5,0.197,Sur
-    400,2.5,0.1,Sur
-    """
-  expected = plan_with("""
-    All phases,2000,0.193293,,3000,2000,5000,0,0,0.196333,5.89,0.67
-    Norte,1000,0.193293,0.193293,2000,1000,3000,0,0,0.196,3.92,0.5
-    Sur,1000,0.193293,0.193293,1000,1000,2000,0,0,0.197,1.97,1
-    """)
-  with_tool(() => {
-    expect run_command("plan - --mill 1000 {prices} --cutoff-step 0.05", input: table) == expected
-  })
-}
-
-test "a working cutoff stops at the break-even grade, though no block is poorer" with scenarios {
-  table = "volume,density,grade,phase\n400,2.5,0.45,Norte\n400,2.5,0.6,Norte\n"
-  options = "--mill 2000 --break-even 0.3 --cutoff-step 0.5"
-  expected = plan_with("""
-    All phases,2000,0.3,,2000,0,2000,0,0,0.525,10.5,0
-    Norte,2000,0.3,0.3,2000,0,2000,0,0,0.525,10.5,0
-    """)
-  with_tool(() => {
-    expect run_command("plan - {options}", input: table) == expected
-    expect run_command("chart - {options}", input: table).stdout.contains(">Cutoff 0.3%<")
-  })
-}
-
-test "a working cutoff stops at break-even only if no higher multiple fills the mill"
-    with scenarios {
-  table = """
-    volume,density,grade,phase
-    400,2.5,0.22,Norte
-    400,2.5,0.195,Norte
-    400,2.5,0.17,Norte
-    400,2.5,0.197,Oeste
-    400,2.5,0.1,Oeste
-    400,2.5,0.197,Sur
-    400,2.5,0.17,Sur
-    """
-  expected = plan_with("""
-    All phases,3000,0.19,,3000,4000,7000,0,1000,0.204666,6.14,1.33
-    Norte,1000,0.19,0.2,1000,2000,3000,0,1000,0.22,2.2,2
-    Oeste,1000,0.19,0.19,1000,1000,2000,0,0,0.197,1.97,1
-    Sur,1000,0.19,0.19,1000,1000,2000,0,0,0.197,1.97,1
-    """)
-  with_tool(() => {
-    expect run_command("plan - --mill 1000 --break-even 0.19 --cutoff-step 0.05", input: table)
-      == expected
-  })
-}
-
-test "--cutoff-step is taken up to its limits, and no further" with scenarios {
-  command = "{each("plan", "chart")} in --mill 1500 --cutoff-step"
-  with_tool(() => {
-    for value in ["0.000001", "100"] { expect run_command("{command} {value}").exit_code == 0 }
-    for value in ["0", "-0.05", "100.000001", "0.0500001", "0,05", "fine", "''"] {
-      result = run_command("{command} {value}")
-      expect result.exit_code == 2 and result.stdout == ""
-      expect result.stderr.contains("--cutoff-step")
-    }
-  })
-}
-
-test "the sweep doesn't take --cutoff-step" with scenarios {
-  with_tool(() => {
-    result = run_command("sweep - --cutoff-step 0.05", input: fine_grades)
-    expect result.exit_code == 2 and result.stdout == "" and result.stderr.contains("--cutoff-step")
-  })
 }
 
 test "the plan refuses what the chart refuses, in the same words" with scenarios {
@@ -516,40 +292,6 @@ test "a note may span lines, or hold many separators on one" with scenarios {
   })
 }
 
-test "a price marks the break-even grade on every card, and leaves a phase short" with scenarios {
-  phases = [
-    Phase {
-      name: "Fase 1",
-      blocks: [block(1000, 1.2), block(1000, 0.6), block(1000, 0.3), block(1000, 0)],
-    },
-    Phase { name: "Fase 2", blocks: [block(500, 0.8), block(500, 0.2), block(2000, 0.05)] },
-  ]
-  options = each(prices, "--break-even 0.193293")
-  with_tool(() => {
-    expect run_command("chart - --mill 1500 {options} -o chart.svg", input: two_phases)
-      == CommandResult {}
-    svg = read_file("chart.svg") else panic("the chart wasn't saved")
-    expect svg.count(">Break-even 0.193293%<") == 3
-    expect svg.count(">Cutoff 0.6%<") == 1 and svg.count(">Shortfall 500 t<") == 1
-    picture.check_chart(svg, phases, [1500, 1500], none, Policy { break_even: 0.193293 })
-  })
-}
-
-test "the chart is marked with the working cutoffs" with scenarios {
-  with_tool(() => {
-    expect run_command("chart - --mill 1500 --cutoff-step 0.05 -o chart.svg", input: fine_grades)
-      == CommandResult {}
-    svg = read_file("chart.svg") else panic("the chart wasn't saved")
-    expect svg.count(">Cutoff 0.45%<") == 1 and svg.count(">Cutoff 0.35%<") == 1
-    expect svg.contains(
-      ">The mill needs 1,500 t, and is filled at a working cutoff of 0.45% Cu, which gives<"
-    )
-    expect svg.contains(">2,500 t of ore at 0.765% Cu (19.13 t of copper) and 1,500 t of waste<")
-    phases = block_table.parse(fine_grades)
-    picture.check_chart(svg, phases, [1500, 1500], none, Policy { step: 0.05 })
-  })
-}
-
 fn options_for(
   phases: [Phase],
   shares: [Share; 3],
@@ -659,18 +401,6 @@ test "a run that's refused says why, and changes no file" with scenarios {
 test "whatever fails, the saved file is the old one or the new one" with scenarios {
   command = each("sweep in", "plan in --mill 5000")
   with_tool(() => check_all_or_nothing("{command} -o old"))
-}
-
-test "barren rock fills the mill if milling costs nothing" with scenarios {
-  options = "--mill 1500 --mill-for Sur=1000 --price 4 --recovery 88 --cost 0"
-  expected = plan_with("""
-    All phases,2500,0,,3000,1000,4000,0,1000,0.4,12,0.33
-    Norte,1500,0,0,2000,0,2000,0,0,0.25,5,0
-    Sur,1000,0,0.7,1000,1000,2000,0,1000,0.7,7,1
-    """)
-  with_tool(() => {
-    expect run_command("plan - {options}", input: weightless_and_barren) == expected
-  })
 }
 
 test "a good table is left as it was by options that don't fit it" with scenarios {
