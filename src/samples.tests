@@ -1,4 +1,4 @@
-// The inputs that tests share: blocks, and generated mines and options.
+// The inputs that tests share: blocks, and generated mines, options, names and rows.
 import ./block_table { Phase }
 import ./mill { Demand }
 import ./model
@@ -88,4 +88,53 @@ pub table Piece | text: Str {
   semicolon     | ";"
   quote         | "\""
   bracket       | "<"
+}
+
+// A generated row of a table, whose volume and density are in thousandths.
+pub data TableRow { volume: u16, density: u8, level: Level, phase: Pit, before: Filler }
+
+// What comes before a row. A long note puts the row itself on two lines.
+pub type Filler = nothing | blank_line | empty_cells | long_note
+
+pub table Dialect | separator: Str | mark: Str | ending: Str {
+  commas          | ","            | "."       | "\n"
+  semicolons      | ";"            | ","       | "\r\n"
+  tabs            | "\t"           | "."       | "\n"
+  bars            | "|"            | "."       | "\r\n"
+}
+
+// `turn` rotates the columns, and `top` comes before the headings.
+pub data Style { dialect: Dialect, turn: u8, top: [Filler; 2] }
+
+pub fn Style.line(self, cells: [Text]) -> Text {
+  first = Int(@turn) % cells.size
+  (copy cells[first..] + cells[..first]).join(@dialect.separator) + @dialect.ending
+}
+
+fn Style.number(self, thousandths: Int) -> Text {
+  "{thousandths / 1000}{@dialect.mark}{(thousandths % 1000).zero_pad(3)}"
+}
+
+pub fn Style.cells(self, row: TableRow) -> List<Text> {
+  note: Text = if row.before == :long_note { "\"1,1,1,A\n1;1;1;A\"" } else { "" }
+  [@number(row.volume), @number(row.density), @number(row.level * 125), row.phase.name, note]
+}
+
+pub fn Style.empty_row(self, filler: Filler) -> Text {
+  match filler {
+    :blank_line => @dialect.ending
+    :empty_cells => @line(["", " ", "", "", ""])
+    :nothing | :long_note => ""
+  }
+}
+
+pub fn Style.table(self, rows: [TableRow]) -> Text {
+  var text = @top.map(filler => @empty_row(filler)).join("")
+  text.add(@line(["volume", "density", "grade", "phase", "note"]))
+  for row in rows {
+    text.add(@empty_row(row.before))
+    text.add(@line(@cells(row)))
+  }
+
+  text
 }
