@@ -1,5 +1,9 @@
 #!/usr/bin/env python3
-"""Runs a million blocks through each command, and checks them against sums worked out here."""
+"""Runs a million blocks through each command, and checks them against sums worked out here.
+
+Grades and cutoffs are in thousandths of a percent. `rock` maps each phase, and the whole mine, to
+the kilograms that it has at each grade.
+"""
 import csv
 import math
 import os
@@ -9,53 +13,42 @@ import xml.etree.ElementTree as xml
 from collections import Counter, defaultdict
 from fractions import Fraction
 
+TABLE = "blocks.csv"
+WHOLE, NORTE, CANON, SUR = "All phases", "Norte", "Cañón <2> & 3", "Sur"
 DEMAND = 40_000_000  # Sur has about 19 million tonnes, and the other phases have more than this.
 SVG = "{http://www.w3.org/2000/svg}"
 
-# The kilograms of rock in each phase at each grade, in thousandths of a percent.
-rock = defaultdict(Counter)
-draw = random.Random(1)
-with open("blocks.csv", "w", encoding="utf-8") as table:
-    table.write("volume,density,grade,phase\n")
-    for _ in range(1_000_000):
-        phase = draw.choices(["Norte", "Cañón <2> & 3", "Sur"], [6, 3, 1])[0]
-        volume, density = draw.choice([125, 62, 31]), draw.randint(2400, 2900)
-        grade = min(int(draw.lognormvariate(6.1, 0.6)), 100_000)
-        table.write(f"{volume},{density / 1000},{grade / 1000},{phase}\n")
-        for name in phase, "All phases":
-            rock[name][grade] += volume * density
+# At these prices, only Norte has enough rock that pays. Cañón fills the mill only without them.
+PRICE, RECOVERY, COST = "3.1", "86.5", "24.75"
 
 
-def run(*arguments):
-    command = [os.environ["PROGRAM"], *arguments]
-    return subprocess.run(command, check=True, stdout=subprocess.PIPE, encoding="utf-8").stdout
+def write_table():
+    """Returns the rock that's in the table."""
+    rock = defaultdict(Counter)
+    draw = random.Random(1)
+    with open(TABLE, "w", encoding="utf-8") as table:
+        table.write("volume,density,grade,phase\n")
+        for _ in range(1_000_000):
+            phase = draw.choices([NORTE, CANON, SUR], [6, 3, 1])[0]
+            volume, density = draw.choice([125, 62, 31]), draw.randint(2400, 2900)
+            grade = min(int(draw.lognormvariate(6.1, 0.6)), 100_000)
+            table.write(f"{volume},{density / 1000},{grade / 1000},{phase}\n")
+            for name in phase, WHOLE:
+                rock[name][grade] += volume * density
+    return rock
 
 
-def ore(phase, cutoff):
-    return {grade: kilograms for grade, kilograms in rock[phase].items() if grade >= cutoff}
+def run(command, *options):
+    arguments = [os.environ["PROGRAM"], command, TABLE, *options]
+    return subprocess.run(arguments, check=True, stdout=subprocess.PIPE, encoding="utf-8").stdout
 
 
-def tonnes(phase, cutoff):
-    return sum(ore(phase, cutoff).values()) // 1000
-
-
-rows = list(csv.DictReader(run("sweep", "blocks.csv").splitlines()))
-assert {row["phase"] for row in rows if row["ore_t"] == "0"} == set(rock)
-for row in rows:
-    phase, cutoff = row["phase"], int(Fraction(row["cutoff_pct"]) * 1000)
-    kept = ore(phase, cutoff)
-    metal = sum(grade * kilograms for grade, kilograms in kept.items())
-    assert int(row["ore_t"]) == tonnes(phase, cutoff), row
-    assert int(row["ore_t"]) + int(row["waste_t"]) == int(row["total_t"]) == tonnes(phase, 0), row
-    assert Fraction(row["copper_t"]) * 10**6 == metal // 100, row
-    if kept:
-        assert Fraction(row["average_grade_pct"]) * 10**6 == metal * 1000 // sum(kept.values()), row
-    else:
-        assert row["average_grade_pct"] == "", row
+def csv_rows(command, *options):
+    return list(csv.DictReader(run(command, *options).splitlines()))
 
 
 def chart_cards(*options):
-    chart = run("chart", "blocks.csv", *options)
+    chart = run("chart", *options)
     assert len(chart) < 500_000
     return {
         card.find(f"{SVG}text/{SVG}title").text: card
@@ -64,74 +57,132 @@ def chart_cards(*options):
     }
 
 
-cards = chart_cards("--mill", str(DEMAND))
-assert set(cards) == set(rock)
-
-
 def label(card, kind):
     return card.findtext(f"{SVG}g[@class='{kind}']/{SVG}text")
 
 
-for phase in "Norte", "Cañón <2> & 3":
-    cutoff = Fraction(label(cards[phase], "cutoff").removeprefix("Cutoff ").removesuffix("%")) * 1000
-    assert cutoff in rock[phase] and tonnes(phase, cutoff) >= DEMAND > tonnes(phase, cutoff + 1)
-    assert label(cards[phase], "short") is None
-
-assert label(cards["Sur"], "short") == f"Shortfall {DEMAND - tonnes('Sur', 0):,} t"
-assert label(cards["Sur"], "cutoff") is None
-
-# At these prices, only Norte has enough rock that pays. Cañón had a cutoff above, and loses it.
-options = ["--mill", str(DEMAND), "--price", "3.1", "--recovery", "86.5", "--cost", "24.75"]
-exact = Fraction("24.75") * 10000 / (Fraction("3.1") * Fraction("2204.62") * Fraction("86.5"))
-break_even = Fraction(math.ceil(exact * 10**6), 10**6)
-paying = {phase: tonnes(phase, exact * 1000) for phase in rock}
-
-highest = max(grade for grade in rock["Norte"] if tonnes("Norte", grade) >= DEMAND)
+def ore(by_grade, cutoff):
+    return Counter({grade: kilograms for grade, kilograms in by_grade.items() if grade >= cutoff})
 
 
-def check_plan_and_chart(options, cutoff):
-    """The cutoff is Norte's, in thousandths of a percent."""
-    sent = {"Norte": ore("Norte", cutoff)}
-    shortfalls = {"Norte": 0}
-    for phase in "Cañón <2> & 3", "Sur":
-        sent[phase] = ore(phase, exact * 1000)
-        shortfalls[phase] = DEMAND - paying[phase]
-    sent["All phases"] = sum(map(Counter, sent.values()), Counter())
-    shortfalls["All phases"] = sum(shortfalls.values())
+def tonnes(by_grade, cutoff=0):
+    return sum(ore(by_grade, cutoff).values()) // 1000
 
-    rows = list(csv.DictReader(run("plan", "blocks.csv", *options).splitlines()))
-    assert [row["phase"] for row in rows] == ["All phases", "Cañón <2> & 3", "Norte", "Sur"]
-    cards = chart_cards(*options)
+
+def metal(by_grade):
+    return sum(grade * kilograms for grade, kilograms in by_grade.items())
+
+
+def copper_tonnes(by_grade):
+    return Fraction(metal(by_grade) // 100, 10**6)
+
+
+def average_percent(by_grade):
+    return Fraction(metal(by_grade) * 1000 // sum(by_grade.values()), 10**6)
+
+
+def exact_break_even():
+    percent = Fraction(COST) * 10000 / (Fraction(PRICE) * Fraction("2204.62") * Fraction(RECOVERY))
+    return percent * 1000
+
+
+def rounded_break_even():
+    """Rounds up to a millionth of a percent."""
+    return Fraction(math.ceil(exact_break_even() * 1000), 1000)
+
+
+def check_sweep(rock):
+    rows = csv_rows("sweep")
+    assert {row["phase"] for row in rows if row["ore_t"] == "0"} == set(rock)
     for row in rows:
-        phase = row.pop("phase")
-        weight = sum(sent[phase].values())
-        metal = sum(grade * kilograms for grade, kilograms in sent[phase].items())
-        milled, total = weight // 1000, tonnes(phase, 0)
-        assert {heading: Fraction(cell) if cell else None for heading, cell in row.items()} == {
-            "demand_t": DEMAND * (3 if phase == "All phases" else 1),
-            "break_even_pct": break_even,
-            "cutoff_pct": Fraction(cutoff, 1000) if phase == "Norte" else None,
+        part = rock[row["phase"]]
+        kept = ore(part, int(Fraction(row["cutoff_pct"]) * 1000))
+        assert int(row["ore_t"]) == tonnes(kept), row
+        assert int(row["ore_t"]) + int(row["waste_t"]) == int(row["total_t"]) == tonnes(part), row
+        assert Fraction(row["copper_t"]) == copper_tonnes(kept), row
+        if kept:
+            assert Fraction(row["average_grade_pct"]) == average_percent(kept), row
+        else:
+            assert row["average_grade_pct"] == "", row
+
+
+def check_chart_without_prices(rock):
+    cards = chart_cards("--mill", str(DEMAND))
+    assert set(cards) == set(rock)
+    for phase in NORTE, CANON:
+        percent = label(cards[phase], "cutoff").removeprefix("Cutoff ").removesuffix("%")
+        cutoff = Fraction(percent) * 1000
+        assert cutoff in rock[phase]
+        assert tonnes(rock[phase], cutoff) >= DEMAND > tonnes(rock[phase], cutoff + 1)
+        assert label(cards[phase], "short") is None
+
+    assert label(cards[SUR], "short") == f"Shortfall {DEMAND - tonnes(rock[SUR]):,} t"
+    assert label(cards[SUR], "cutoff") is None
+
+
+def expected_plan(rock, cutoff):
+    """Returns each row's figures at the prices, if Norte has this cutoff."""
+    sent, shortfalls = {NORTE: ore(rock[NORTE], cutoff)}, {NORTE: 0}
+    for phase in CANON, SUR:
+        sent[phase] = ore(rock[phase], exact_break_even())
+        shortfalls[phase] = DEMAND - tonnes(sent[phase])
+    sent[WHOLE] = sum(sent.values(), Counter())
+    shortfalls[WHOLE] = sum(shortfalls.values())
+
+    plan = {}
+    for phase in sent:
+        milled, total = tonnes(sent[phase]), tonnes(rock[phase])
+        plan[phase] = {
+            "demand_t": DEMAND * (3 if phase == WHOLE else 1),
+            "break_even_pct": rounded_break_even() / 1000,
+            "cutoff_pct": Fraction(cutoff, 1000) if phase == NORTE else None,
             "ore_t": milled,
             "waste_t": total - milled,
             "total_t": total,
             "shortfall_t": shortfalls[phase],
-            "low_grade_t": paying[phase] - milled,
-            "average_grade_pct": Fraction(metal * 1000 // weight, 10**6),
-            "copper_t": Fraction(metal // 100, 10**6),
+            "low_grade_t": tonnes(rock[phase], exact_break_even()) - milled,
+            "average_grade_pct": average_percent(sent[phase]),
+            "copper_t": copper_tonnes(sent[phase]),
             "strip_ratio": Fraction(((total - milled) * 200 // milled + 1) // 2, 100),
-        }, row
+        }
+    return plan
+
+
+def check_plan_and_chart(options, plan):
+    rows = csv_rows("plan", *options)
+    assert [row["phase"] for row in rows] == [WHOLE, CANON, NORTE, SUR]
+    cards = chart_cards(*options)
+    for row in rows:
+        phase = row.pop("phase")
+        figures = {heading: Fraction(cell) if cell else None for heading, cell in row.items()}
+        assert figures == plan[phase], row
 
         assert label(cards[phase], "break-even") == f"Break-even {row['break_even_pct']}%"
         marks = label(cards[phase], "cutoff"), label(cards[phase], "short")
-        if phase == "Norte":
+        if phase == NORTE:
             assert marks == (f"Cutoff {row['cutoff_pct']}%", None)
-        elif phase != "All phases":
-            assert marks == (None, f"Shortfall {shortfalls[phase]:,} t")
+        elif phase != WHOLE:
+            assert marks == (None, f"Shortfall {plan[phase]['shortfall_t']:,} t")
 
 
-check_plan_and_chart(options, highest)
+def check_with_prices(rock):
+    options = ["--mill", str(DEMAND), "--price", PRICE, "--recovery", RECOVERY, "--cost", COST]
+    highest = max(grade for grade in rock[NORTE] if tonnes(rock[NORTE], grade) >= DEMAND)
+    check_plan_and_chart(options, expected_plan(rock, highest))
 
-# A fine step stays above the break-even grade. A coarse one would pass it, and so stops there.
-assert highest // 400 * 400 < break_even * 1000 < highest // 20 * 20 < highest
-check_plan_and_chart([*options, "--cutoff-step", "0.02"], highest // 20 * 20)
-check_plan_and_chart([*options, "--cutoff-step", "0.4"], break_even * 1000)
+    # A fine step stays above the break-even grade. A coarse one would pass it, and so stops there.
+    fine, coarse, break_even = highest // 20 * 20, highest // 400 * 400, rounded_break_even()
+    assert coarse < break_even < fine < highest
+    check_plan_and_chart([*options, "--cutoff-step", "0.02"], expected_plan(rock, fine))
+    check_plan_and_chart([*options, "--cutoff-step", "0.4"], expected_plan(rock, break_even))
+
+
+def main():
+    rock = write_table()
+    check_sweep(rock)
+    check_chart_without_prices(rock)
+    check_with_prices(rock)
+
+
+if __name__ == "__main__":
+    main()
