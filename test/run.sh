@@ -1,5 +1,6 @@
 #!/bin/sh
 # Tests the output and exit codes of the built program, $PROGRAM. It runs in an empty folder.
+# spares_table.sh tests --out.
 set -eu
 
 # Runs a command, saves what it prints in the files out and err, and checks its exit code.
@@ -21,19 +22,6 @@ expect_text() {
 printf 'volume,density,grade,phase\n1000,2.5,0.5,F1\n1000,2.5,1,F1\n' > in
 expect_exit 0 "$PROGRAM" sweep in
 expect_text out 'F1,0.6,2500,2500,5000,1,25'
-
-# A table that's redirected to standard input is safe from --out too.
-cp in kept
-expect_exit 2 "$PROGRAM" sweep - -o in < in
-expect_text err 'would overwrite the table'
-cmp in kept
-expect_exit 0 "$PROGRAM" sweep - -o kept < in
-expect_text kept 'F1,0.6,2500,2500,5000,1,25'
-
-# It's still safe once the shell has read a title off it.
-{ echo 'Block model'; cat in; } > titled
-{ read -r _; expect_exit 2 "$PROGRAM" sweep - -o titled; } < titled
-expect_text titled 'Block model'
 
 expect_exit 2 "$PROGRAM" sweep missing
 expect_text err 'no such file or folder'

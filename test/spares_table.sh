@@ -22,7 +22,7 @@ for command in sweep 'chart --mill 1' 'plan --mill 1'; do
     for out in table folder/../table soft hard; do
       code=0
       $way "$PROGRAM" $command -o $out 2> err || code=$?
-      if [ $code != 2 ] || ! grep -q 'would overwrite' err || ! cmp -s original $out; then
+      if [ $code != 2 ] || ! grep -q 'would overwrite the table' err || ! cmp -s original $out; then
         echo "$command -o $out, $way: the table wasn't spared (exit code $code)"
         exit 1
       fi
