@@ -47,7 +47,8 @@ pub fn draw(
     }
   }
 
-  // All the cards have the one policy, and the one axis of cutoffs.
+  // Every plot is on a card, and all the cards have the one policy and the one axis of cutoffs.
+  claim never uses panel.Panel.draw except [card.draw]
   claim before card.draw(common: given) {
     fed = feeds_of(deposit.phases, demands, policy)
     given.policy == policy
